@@ -1,0 +1,21 @@
+# Notes
+
+## Open questions about the spec
+- **Is "never overstating" a mark beside the rounding direction, or one of the directions?** Here it
+  is one of them, and the direction binds the hysteresis too. So a readout can't round down and yet
+  linger above a falling source.
+- **What is "steadiest"?** Here it is the fewest reversals (a change in the opposite direction to the
+  change before it, as in 99, 100, 99), then the fewest changes, then the least hysteresis.
+- **Should hysteresis grow with the step?** Here each readout gets one amount, in its own unit, since
+  a sensor's noise doesn't grow when the display gets coarser.
+- **Should a source of exactly 0 always show 0?** Here it gets no special treatment, so a speed that
+  never understates can rest at 1 in a parked car, if the error limit allows that.
+
+## Rules that must always hold
+1. A readout marked as never overstating is never above its source value, and one marked as never
+   understating is never below it.
+2. Every displayed value lies on the step grid for its size.
+3. Settings that break the error limit on any supplied sample are rejected, and no others are.
+4. The settings that I'm told to use are the steadiest of those that were tried and passed.
+5. The digits never turn back unless the source has moved back by more than the hysteresis.
+6. The timeline shows what the driver would see with the settings that I'm told to use.
