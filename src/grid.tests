@@ -1,0 +1,43 @@
+import ./small
+
+fn coarsening() -> Grid {
+  Grid {
+    bands: [Band { from: 0, step: 3, max_error: 9 }, Band { from: 100, step: 10, max_error: 20 }],
+  }
+}
+
+test "a band's start is on the grid, even if the band below would step over it" {
+  expect coarsening().round_down(101) == 100
+  expect coarsening().round_up(101) == 110
+  expect Grid {
+    bands: [Band { from: 0, step: 7, max_error: 9 }, Band { from: 100, step: 10, max_error: 9 }],
+  }.round_up(99) == 100
+}
+
+test "below zero, down is still toward the lower value" {
+  expect coarsening().round_down(-101) == -110
+  expect coarsening().round_up(-101) == -100
+  expect coarsening().round_up(-1) == 0
+}
+
+test "a tie goes away from zero" {
+  expect coarsening().round_to_nearest(105) == 110
+  expect coarsening().round_to_nearest(-105) == -110
+  expect coarsening().round_to_nearest(104) == 100
+}
+
+test "rounding agrees with a search of the grid" (plan: small.GridPlan, target: small.Value) {
+  grid = plan.grid()
+  values = small.values_of(grid)
+  expect values.last_where(value => value <= target) == grid.round_down(target)
+  expect values.first_where(value => value >= target) == grid.round_up(target)
+  expect values.min_by(value => ((value - target).abs(), -value.abs()))
+    == grid.round_to_nearest(target)
+  expect grid.band_of(target) == small.band_for(grid, target)
+}
+
+test "the largest targets round without overflow" {
+  grid = Grid { bands: [Band { from: 0, step: largest - 1, max_error: 0 }] }
+  expect grid.round_up(2 * largest) == 3 * (largest - 1)
+  expect grid.round_down(-2 * largest) == -3 * (largest - 1)
+}
