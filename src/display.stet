@@ -1,0 +1,99 @@
+// What the driver sees as a source moves.
+import ./amount { Distance, Source }
+import ./grid { Grid, Shown, Target }
+
+pub table Rounding | description: Str {
+  never_overstate  | "never overstates"
+  nearest          | "rounds to nearest"
+  never_understate | "never understates"
+}
+
+pub data Display { grid: Grid, rounding: Rounding }
+
+// Whether `shown` is on the grid, and on the permitted side of the source.
+pub spec fn Display.may_show(self, shown: Int, source: Int) -> Bool {
+  @grid.has(shown)
+    and (@rounding is not :never_overstate or shown <= source)
+    and (@rounding is not :never_understate or shown >= source)
+}
+
+fn Display.round(self, target: Target) -> Shown {
+  claim @may_show(result, target)
+
+  match @rounding {
+    :never_overstate => @grid.round_down(target)
+    :nearest => @grid.round_to_nearest(target)
+    :never_understate => @grid.round_up(target)
+  }
+}
+
+// Returns what follows `shown` when the source moves to `source`.
+//
+// The digits move only as far as the source has cleared by the hysteresis. If they jumped to the
+// plainly rounded value, they could land just past a threshold, and the least noise would bring
+// them back. No hysteresis holds the digits on the side of the source where they may not be.
+fn Display.next(self, shown: Shown, source: Source, hysteresis: Distance) -> Shown {
+  claim if @grid.has(shown) { @may_show(result, source) }
+
+  if source > shown {
+    delay = if @rounding is :never_understate { 0 } else { hysteresis }
+    max(shown, @round(source - delay))
+  } else {
+    delay = if @rounding is :never_overstate { 0 } else { hysteresis }
+    min(shown, @round(source + delay))
+  }
+}
+
+// Returns what's shown at each sample of one drive. The first sample is rounded plainly.
+pub fn Display.replay(self, sources: [Source], hysteresis: Distance) -> List<Shown> {
+  claim result.size == sources.size
+  claim every i in 0..sources.size { @may_show(result[i], sources[i]) }
+
+  var timeline = List<Shown>()
+  timeline.reserve(sources.size)
+  for source in sources {
+    shown = if timeline.last() is some(before) {
+      @next(before, source, hysteresis)
+    } else {
+      @round(source)
+    }
+
+    timeline.push(shown)
+  }
+
+  timeline
+}
+
+// The limit goes by the size of the true value, and an error of exactly the limit is allowed.
+pub spec fn Display.is_within_limit(self, shown: Int, source: Int) -> Bool {
+  every i in 0..@grid.bands.size {
+    if @grid.is_in_band(source, i) { (shown - source).abs() <= @grid.bands[i].max_error }
+  }
+}
+
+pub fn Display.breaks_limit(self, shown: Shown, source: Source) -> Bool {
+  claim result == not @is_within_limit(shown, source)
+
+  (shown - source).abs() > @grid.band_of(source).max_error
+}
+
+// If one sample moves the digits and a later one moves them back, the source has come back by more
+// than the hysteresis.
+pub proof fn noise_cannot_undo_a_change(
+  display: Display,
+  before: Shown,
+  first: Source,
+  second: Source,
+  hysteresis: Distance,
+) {
+  require display.grid.has(before)
+
+  spec changed = display.next(before, first, hysteresis)
+  claim if before < changed and display.next(changed, second, hysteresis) < changed {
+    second < first - hysteresis
+  }
+
+  claim if before > changed and display.next(changed, second, hysteresis) > changed {
+    second > first + hysteresis
+  }
+}

@@ -1,0 +1,60 @@
+import ./grid { Band }
+import ./small
+
+fn in_tens(rounding: Rounding) -> Display {
+  Display { grid: Grid { bands: [Band { from: 0, step: 10, max_error: 15 }] }, rounding }
+}
+
+test "hysteresis stops a flicker between two values" {
+  display = in_tens(:never_overstate)
+  expect display.replay([1001, 999, 1001, 998, 1002], 0) == [1000, 990, 1000, 990, 1000]
+  expect display.replay([1001, 999, 1001, 998, 1002], 3) == [1000, 990, 990, 990, 990]
+}
+
+test "only the permitted side of the source is held" {
+  expect in_tens(:never_overstate).replay([95, 102, 103, 99], 3) == [90, 90, 100, 90]
+  expect in_tens(:never_understate).replay([95, 88, 87, 91], 3) == [100, 100, 90, 100]
+  expect in_tens(:nearest).replay([90, 97, 98, 92, 91], 3) == [90, 90, 100, 100, 90]
+}
+
+test "a jump doesn't land where a little noise would undo it" {
+  expect in_tens(:never_overstate).replay([50, 400, 399], 3) == [50, 390, 390]
+}
+
+test "a drive with no samples shows nothing" { expect in_tens(:nearest).replay([], 3).is_empty() }
+
+test "an error of exactly the limit is allowed" {
+  expect not in_tens(:nearest).breaks_limit(100, each(85, 115))
+  expect in_tens(:nearest).breaks_limit(100, each(84, 116))
+}
+
+test "a replay agrees with the slow model" (
+  plan: small.GridPlan,
+  rounding: Rounding,
+  sources: List<small.Value>,
+  hysteresis: small.Hysteresis,
+) {
+  display = Display { grid: plan.grid(), rounding }
+  expect display.replay(sources.map(source => Source(source)), hysteresis).map(shown => Int(shown))
+    == small.model_replay(display, sources, hysteresis)
+}
+
+test "the digits turn back only if the source has come back by more than the hysteresis" (
+  plan: small.GridPlan,
+  rounding: Rounding,
+  sources: List<small.Value>,
+  hysteresis: small.Hysteresis,
+) {
+  shown = Display { grid: plan.grid(), rounding }.replay(
+    sources.map(source => Source(source)),
+    hysteresis,
+  )
+  var direction = 0, source_at_change = 0
+  for i in 1..shown.size {
+    move = (shown[i] - shown[i - 1]).sign()
+    if move == 0 { continue }
+    if move == -direction { expect (sources[i] - source_at_change) * move > hysteresis }
+    direction = move
+    source_at_change = sources[i]
+  }
+}
