@@ -1,0 +1,135 @@
+// Tries amounts of hysteresis on recorded drives, and picks the steadiest that passes.
+import ./amount { Distance, Source }
+import ./display { Display }
+import ./grid { Shown }
+
+pub type Drive = List<Source>
+
+// A reversal is a change in the opposite direction to the one before it, in the same drive.
+pub data Score { reversals: Int = 0, changes: Int = 0, worst_error: Int = 0 }
+
+// The first sample at which the error limit is broken.
+pub data Breach { drive: Size, sample: Size, shown: Shown }
+
+pub type Outcome = passed(Score) | rejected(Breach)
+pub data Trial { hysteresis: Distance, outcome: Outcome }
+pub data Choice { hysteresis: Distance, score: Score }
+pub data Tuning { trials: List<Trial>, best: Choice? }
+
+fn Score.add_drive(edit self, timeline: [Shown], sources: [Source]) {
+  var direction = 0
+  for i, shown in timeline {
+    @worst_error = max(@worst_error, (shown - sources[i]).abs())
+    if i == 0 or shown == timeline[i - 1] { continue }
+    move = if shown > timeline[i - 1] { 1 } else { -1 }
+    @changes += 1
+    if move == -direction { @reversals += 1 }
+    direction = move
+  }
+}
+
+spec fn stays_within_limit(display: Display, timeline: [Shown], sources: [Source]) -> Bool {
+  timeline.size == sources.size
+    and every i in 0..sources.size { display.is_within_limit(timeline[i], sources[i]) }
+}
+
+fn first_breach(display: Display, timeline: [Shown], sources: [Source]) -> Size? {
+  require timeline.size == sources.size
+
+  claim (result is none) == stays_within_limit(display, timeline, sources)
+
+  for i, source in sources {
+    invariant every done in 0..i { display.is_within_limit(timeline[done], sources[done]) }
+
+    if display.breaks_limit(timeline[i], source) { return i }
+  }
+
+  none
+}
+
+fn judge(display: Display, drives: [Drive], hysteresis: Distance) -> Outcome {
+  claim (result is :passed(_)) == every drive in drives {
+    stays_within_limit(display, display.replay(drive, hysteresis), drive)
+  }
+
+  var score = Score {}
+  for index, drive in drives {
+    invariant every done in drives[..index] {
+      stays_within_limit(display, display.replay(done, hysteresis), done)
+    }
+
+    timeline = display.replay(drive, hysteresis)
+    if first_breach(display, timeline, drive) is some(sample) {
+      return :rejected(Breach { drive: index, sample, shown: timeline[sample] })
+    }
+
+    score.add_drive(timeline, drive)
+  }
+
+  :passed(score)
+}
+
+// Of two that are equally steady, the lesser hysteresis follows the source sooner.
+fn rank(hysteresis: Distance, score: Score) -> (Int, Int, Int) {
+  (score.reversals, score.changes, hysteresis)
+}
+
+fn steadiest(trials: [Trial]) -> Choice? {
+  claim (result is none) == every trial in trials { trial.outcome is :rejected(_) }
+  claim if result is some(best) {
+    any trial in trials {
+      trial.hysteresis == best.hysteresis and trial.outcome == :passed(best.score)
+    }
+  }
+
+  claim if result is some(best) {
+    every trial in trials {
+      if trial.outcome is :passed(score) { is_no_worse(best, trial.hysteresis, score) }
+    }
+  }
+
+  var best: Choice? = none
+  for trial in trials {
+    :passed(score) = trial.outcome else continue
+    if best is some(leader)
+        and rank(leader.hysteresis, leader.score) <= rank(trial.hysteresis, score) {
+      continue
+    }
+
+    best = Choice { hysteresis: trial.hysteresis, score }
+  }
+
+  best
+}
+
+spec fn is_no_worse(best: Choice, hysteresis: Int, score: Score) -> Bool {
+  if best.score.reversals != score.reversals { return best.score.reversals < score.reversals }
+  if best.score.changes != score.changes { return best.score.changes < score.changes }
+  best.hysteresis <= hysteresis
+}
+
+// Every amount is tried, because a larger one can pass where a smaller one doesn't.
+pub fn tune(display: Display, drives: [Drive], amounts: [Distance]) -> Tuning {
+  // What's recommended keeps to the error limit on every sample of every drive.
+  claim if result.best is some(best) {
+    amounts.has(best.hysteresis) and every drive in drives {
+      stays_within_limit(display, display.replay(drive, best.hysteresis), drive)
+    }
+  }
+
+  // If an amount passes, then it or a steadier one is recommended.
+  claim every hysteresis in amounts {
+    if judge(display, drives, hysteresis) is :passed(score) {
+      result.best is some(best) and is_no_worse(best, hysteresis, score)
+    }
+  }
+
+  claim if result.best is some(best) {
+    judge(display, drives, best.hysteresis) == :passed(best.score)
+  }
+
+  trials =
+    amounts.map(hysteresis => Trial { hysteresis, outcome: judge(display, drives, hysteresis) })
+  best = steadiest(trials)
+  Tuning { trials, best }
+}

@@ -1,0 +1,89 @@
+import ./display { Rounding }
+import ./grid { Band, Grid }
+import ./small
+
+fn in_tens(rounding: Rounding, max_error: Distance) -> Display {
+  Display { grid: Grid { bands: [Band { from: 0, step: 10, max_error }] }, rounding }
+}
+
+test "the least hysteresis that is steadiest wins" {
+  tuning = tune(in_tens(:never_overstate, 15), [[1001, 999, 1002, 998]], [9, 0, 2, 3, 4])
+  expect tuning.trials[1].outcome == :passed(Score { reversals: 2, changes: 3, worst_error: 9 })
+  expect tuning.best == Choice { hysteresis: 3, score: Score { changes: 1, worst_error: 12 } }
+}
+
+test "one sample of one drive is enough to reject the steadiest amount" {
+  tuning = tune(in_tens(:never_overstate, 11), [[5], [1001, 999, 1001, 999, 1002]], [0, 2, 3])
+  expect tuning.trials[2].outcome == :rejected(Breach { drive: 1, sample: 4, shown: 990 })
+  expect tuning.best?.hysteresis == 2
+}
+
+test "each drive starts afresh" {
+  expect judge(in_tens(:nearest, 5), [[0, 10], [90, 80]], 0) == :passed(Score { changes: 2 })
+}
+
+test "nothing is recommended if nothing passes" {
+  expect tune(in_tens(:nearest, 4), [[5]], [0, 1]).best is none
+  expect tune(in_tens(:nearest, 4), [[0]], []).best is none
+}
+
+test "a larger amount can pass where a smaller one doesn't" {
+  // With 3 the digits rise at 18, and are still there at 12, where the limit is tighter.
+  // With 5 they never rise.
+  bands: List<Band> = [
+    Band { from: 0, step: 10, max_error: 5 },
+    Band { from: 18, step: 2, max_error: 9 },
+  ]
+  display = Display { grid: Grid { bands }, rounding: :nearest }
+  expect judge(display, [[10, 18, 12]], 3) is :rejected(_)
+  expect tune(display, [[10, 18, 12]], [3, 5]).best?.hysteresis == 5
+}
+
+// Returns none if the amount is rejected.
+fn model_score(display: Display, drives: [List<small.Value>], hysteresis: Int) -> Score? {
+  var score = Score {}
+  for drive in drives {
+    shown = small.model_replay(display, drive, hysteresis)
+    for i, source in drive {
+      error = (shown[i] - source).abs()
+      if error > small.band_for(display.grid, source).max_error { return none }
+      score.worst_error = max(score.worst_error, error)
+    }
+
+    var stops = copy shown
+    stops.dedup()
+    for i in 1..stops.size {
+      score.changes += 1
+      if i >= 2 and (stops[i] > stops[i - 1]) != (stops[i - 1] > stops[i - 2]) {
+        score.reversals += 1
+      }
+    }
+  }
+
+  score
+}
+
+test "tuning agrees with the slow model" (
+  plan: small.GridPlan,
+  rounding: Rounding,
+  drives: List<List<small.Value>>,
+) {
+  // Most drawn limits reject everything, so each is also tried with room for a whole step.
+  slack = each(0, 7)
+  bands = plan.grid().bands.map(band => Band { ..band, max_error: band.max_error + slack })
+  display = Display { grid: Grid { bands }, rounding }
+  amounts: List<Distance> = [5, 0, 1, 2, 3, 8, 12]
+  tuning = tune(display, drives.map(drive => drive.map(source => Source(source))), amounts)
+
+  passing = amounts.filter_map(hysteresis => {
+    Choice { hysteresis, score: try model_score(display, drives, hysteresis) }
+  })
+
+  expect tuning.trials.filter(trial => trial.outcome is :passed(_)) == passing.map(choice => Trial {
+    hysteresis: choice.hysteresis,
+    outcome: :passed(choice.score),
+  })
+
+  expect tuning.best
+    == passing.min_by(choice => (choice.score.reversals, choice.score.changes, choice.hysteresis))
+}
