@@ -1,0 +1,110 @@
+// Reads the rules file, and refuses rules that don't make a grid.
+import json { Json }
+import ./amount { Distance, millionth }
+import ./display { Display, Rounding }
+import ./grid { Band, Grid }
+import ./sweep
+
+pub const time_column = "time"
+
+pub data Readout {
+  name: Text,
+  column: Text,
+  unit: Text,
+  display: Display,
+  amounts: List<Distance>,  // These rise, and begin with 0, which is plain rounding.
+}
+
+pub data Invalid { message: Text }
+
+// amount.read_source relies on rules having no more than six places.
+type Millionths = Decimal(6)
+type Number = Millionths where 0 <= it <= 1_000_000_000, "must be from 0 to 1000000000"
+type Name = Text where not it.is_blank(), "can't be blank"
+
+data RulesFile is Json { readouts: List<ReadoutEntry> }
+data StepEntry { from: Number = 0, step: Number, max_error: Number? }
+
+data ReadoutEntry {
+  name: Name,
+  column: Name?,
+  unit: Text = "",
+  rounding: Rounding,
+  max_error: Number?,
+  steps: List<StepEntry>,
+  hysteresis: List<Number>?,
+}
+
+fn distance(number: Number) -> Distance { number.units * millionth }
+
+fn read_band(entry: StepEntry, readout_limit: Number?) -> Band {
+  from = distance(entry.from)
+  step = distance(entry.step)
+  if step == 0 { fail Invalid { message: "a step can't be 0" } }
+  if from % step != 0 {
+    fail Invalid {
+      message: "\"from\" {amount.text(from)} isn't a multiple of its step, {amount.text(step)}",
+    }
+  }
+
+  max_error = entry.max_error
+    else readout_limit
+    else fail Invalid { message: "\"max_error\" is needed, on the readout or on each of its steps" }
+  Band { from, step, max_error: distance(max_error) }
+}
+
+fn read_grid(entry: ReadoutEntry) -> Grid {
+  bands = entry.steps.map(step => read_band(step, entry.max_error))
+  if bands.first()?.from != 0 {
+    fail Invalid { message: "\"steps\" must begin with one from 0" }
+  }
+
+  if not grid.rises(bands) {
+    fail Invalid { message: "each step's \"from\" must be larger than the one before" }
+  }
+
+  Grid { bands }
+}
+
+fn listed_amounts(listed: [Number]) -> List<Distance> {
+  var amounts = listed.map(number => distance(number))
+  amounts.push(0)
+  amounts.sort()
+  amounts.dedup()
+  amounts
+}
+
+fn read_readout(entry: ReadoutEntry) -> Readout {
+  column = entry.column else entry.name
+  if column == time_column {
+    fail Invalid { message: "the column \"{time_column}\" holds the times, and can't be a source" }
+  }
+
+  display = Display { grid: read_grid(entry), rounding: entry.rounding }
+  amounts = if entry.hysteresis is some(listed) {
+    listed_amounts(listed)
+  } else {
+    sweep.amounts_for(display.grid)
+  }
+
+  Readout { name: entry.name, column, unit: entry.unit, display, amounts }
+}
+
+pub fn parse(source: [u8]) -> List<Readout> {
+  // Strictly, so that a misspelled limit isn't skipped.
+  file = json.decode_strict<RulesFile>(source) catch e { fail Invalid { message: "{e}" } }
+  if file.readouts.is_empty() { fail Invalid { message: "there are no readouts" } }
+
+  var readouts = List<Readout>(), names = Set<Text>()
+  for entry in file.readouts {
+    if names.has(entry.name) {
+      fail Invalid { message: "two readouts are named {entry.name}" }
+    }
+
+    names.add(entry.name)
+    readout = read_readout(entry) catch e { fail Invalid { message: "{entry.name}: {e.message}" } }
+    readouts.push(readout)
+  }
+
+  readouts
+}

@@ -1,0 +1,71 @@
+import ./amount { one }
+
+fn file_with(fields: Str) -> Text { `{"readouts": [{"name": "range", ` + fields + "}]}" }
+
+fn refusal(source: Str) -> Text {
+  _ = parse(source) catch e { return e.message }
+  "accepted"
+}
+
+fn steps_refusal(steps: Str) -> Text {
+  refusal(file_with(`"rounding": "nearest", "max_error": 5, "steps": ` + steps))
+}
+
+test "a step's own limit replaces the readout's" {
+  readouts = parse(
+    file_with(
+      `"unit": "km", "rounding": "never_overstate", "max_error": 3, "hysteresis": [2, 0.5, 2],`
+        + `"steps": [{"step": 0.5}, {"from": 100, "step": 5, "max_error": 8}]`
+    )
+  )
+  bands: List<Band> = [
+    Band { from: 0, step: one / 2, max_error: 3 * one },
+    Band { from: 100 * one, step: 5 * one, max_error: 8 * one },
+  ]
+  display = Display { grid: Grid { bands }, rounding: :never_overstate }
+  expect readouts == [
+    Readout { name: "range", column: "range", unit: "km", display, amounts: [0, one / 2, 2 * one] },
+  ]
+}
+
+test "without a list, the amounts are swept up to the limit" {
+  readout = parse(
+    file_with(`"column": "km", "rounding": "nearest", "max_error": 1, "steps": [{"step": 1}]`)
+  )[0]
+  expect readout.column == "km"
+  expect readout.amounts.size == 101
+}
+
+test "steps that don't make a grid are refused" {
+  expect steps_refusal(each("[]", `[{"from": 5, "step": 5}]`))
+    == `range: "steps" must begin with one from 0`
+  expect steps_refusal(`[{"step": 0}]`) == "range: a step can't be 0"
+  expect steps_refusal(`[{"step": 1}, {"from": 99, "step": 5}]`)
+    == `range: "from" 99 isn't a multiple of its step, 5`
+  expect steps_refusal(`[{"step": 1}, {"step": 5}]`)
+    == `range: each step's "from" must be larger than the one before`
+}
+
+test "numbers are refused and not rounded" {
+  expect steps_refusal(each(`[{"step": -1}]`, `[{"step": 1e10}]`))
+    == `"readouts[0].steps[0].step": must be from 0 to 1000000000`
+  expect steps_refusal(`[{"step": 0.0000015}]`)
+    == `"readouts[0].steps[0].step": must have at most 6 digits after the point`
+}
+
+test "no safety rule has a default, and a misspelled one isn't skipped" {
+  expect refusal(file_with(`"max_error": 1, "steps": [{"step": 1}]`))
+    == `"readouts[0].rounding": is needed`
+  expect refusal(file_with(`"rounding": "nearest", "steps": [{"step": 1}]`))
+    == `range: "max_error" is needed, on the readout or on each of its steps`
+  expect steps_refusal(`[{"step": 1, "max_eror": 1}]`).contains("max_eror")
+}
+
+test "names have to be usable" {
+  fields = `"rounding": "nearest", "max_error": 1, "steps": [{"step": 1}]`
+  expect refusal(`{"readouts": []}`) == "there are no readouts"
+  expect refusal(file_with(fields + `}, {"name": "range", ` + fields))
+    == "two readouts are named range"
+  expect refusal(file_with(`"column": "time", ` + fields))
+    == `range: the column "time" holds the times, and can't be a source`
+}
