@@ -4,8 +4,7 @@ import ./amount { Distance, millionth }
 import ./display { Display, Rounding }
 import ./grid { Band, Grid }
 import ./sweep
-
-pub const time_column = "time"
+import ./trace { time_column }
 
 pub data Readout {
   name: Text,

@@ -1,0 +1,38 @@
+import ./amount { one }
+
+fn refusal(text: Str) -> Text {
+  _ = parse("a.csv", text, ["range"]) catch e { return e.message }
+  "accepted"
+}
+
+test "reads the wanted columns, and skips blank cells" {
+  text = "\u{feff}note, time ,range,speed\r\nx,0, 99.5,\r\n\r\n,0.10,,30\r\n,0.1,99,31\r\n,,,\r\n"
+  trace = parse("a.csv", text, ["range", "speed", "fuel", "range"])
+  expect trace.rows.map(row => "{row.line}:{row.time}").join(" ") == "2:0 4:0.10 5:0.1"
+  expect trace.series("range") == Series { sources: [99 * one + one / 2, 99 * one], rows: [0, 2] }
+  expect trace.series("speed") == Series { sources: [30 * one, 31 * one], rows: [1, 2] }
+  expect trace.series(each("fuel", "note")) == Series {}
+}
+
+test "times may be of any size, but may not go backward" {
+  expect refusal("time,range\n-1,1\n1799325859000000000123,1\n") == "accepted"
+  expect refusal("time,range\n10,1\n9,1\n") == "line 3: the time goes backward"
+  expect refusal(each("time,range\n,1\n", "time,range\nnoon,1\n"))
+    == "line 2: the time isn't a number"
+}
+
+test "a bad sample is refused, and not skipped" {
+  expect refusal("time,range\n0,1\n1,NaN\n") == `line 3: range: "NaN" isn't a number`
+  expect refusal("time,range\n0,2e9\n")
+    == `line 2: range: "2e9" isn't between -1000000000 and 1000000000`
+  expect refusal("time,range\n0,1\n1,99,5\n").starts_with("line 3: ")
+  expect refusal("time,range,range \n0,1,2\n").starts_with("line 1: ")
+}
+
+test "a trace that would check nothing is refused" {
+  expect refusal(each("", "range\n1\n")) == `there's no column named "time"`
+  expect refusal(each("time,range\n", "time,range\n0,\n", "time,rnage\n0,1\n"))
+    == "there are no samples for any readout"
+}
+
+test "no text makes it panic" (rows: Text) { _ = refusal("time,range\n{rows}") }
