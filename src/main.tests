@@ -1,0 +1,93 @@
+// These tests run the real main on a simulated machine.
+import server/scenarios { CommandResult, run_command, write_file }
+
+const rules_file = `
+  {"readouts": [{
+    "name": "range", "unit": "km", "rounding": "never_overstate", "max_error": 1.5,
+    "steps": [{"step": 1}, {"from": 100, "step": 5, "max_error": 6}],
+    "hysteresis": [0.2, 0.5, 1, 2]
+  }]}
+  `
+
+const city = "time,range\n0,100.3\n1,99.8\n2,100.1\n3,99.6\n4,100.4\n5,98.9\n6,100.2\n7,99.9\n"
+
+fn with_tool(scene: fn()) {
+  files: [(Str, [u8])] = [("rules.json", rules_file), ("city.csv", city)]
+  scenarios.run(main, autostart: false, files: files, scene)
+}
+
+fn refused(message: Str) -> CommandResult {
+  CommandResult { exit_code: 2, stderr: "steady-digits: {message}\n" }
+}
+
+const city_summary = """
+  range (never overstates): use hysteresis 0.5 km
+               hysteresis  reversals  changes  worst error
+    plain               0          6        7          0.9
+    steadiest         0.5          1        3          1.4
+    Tried 5 amounts on 8 samples, and 4 passed.
+    The least that fails is 2: it shows 98 for 99.9 at city.csv:9 (error 1.9, limit 1.5).
+
+  """
+
+test "reports the steadiest amount that passes" with scenarios {
+  with_tool(
+    () => expect run_command("rules.json city.csv") == CommandResult { stdout: city_summary }
+  )
+}
+
+test "a sample in a second trace rules an amount out" with scenarios {
+  with_tool(() => {
+    write_file("hill.csv", "time,range\n0,50\n1,\n2,51.9\n")
+    expect run_command("rules.json city.csv hill.csv").stdout.contains(
+      "The least that fails is 1: it shows 50 for 51.9 at hill.csv:4 (error 1.9, limit 1.5)."
+    )
+  })
+}
+
+test "exits with 1 if a readout can't pass, and still tunes the others" with scenarios {
+  with_tool(() => {
+    write_file(
+      "two.json",
+      `
+        {"readouts": [
+          {"name": "range", "rounding": "nearest", "max_error": 1, "steps": [{"step": 5}]},
+          {"name": "speed", "rounding": "nearest", "max_error": 0, "steps": [{"step": 1}]}
+        ]}
+        `,
+    )
+    write_file("fast.csv", "time,speed\n0,130\n")
+    expected = """
+      range (rounds to nearest): NO SETTING PASSES
+        Tried 101 amounts on 8 samples, and 0 passed.
+        fast.csv has no samples for this readout.
+        Even plain rounding shows 100 for 98.9 at city.csv:7 (error 1.1, limit 1).
+        Use finer steps there, or a looser limit.
+
+      speed (rounds to nearest): use hysteresis 0
+                   hysteresis  reversals  changes  worst error
+        plain               0          0        0            0
+        steadiest           0          0        0            0
+        Tried 1 amount on 1 sample, and 1 passed.
+        city.csv has no samples for this readout.
+
+      """
+    expect run_command("two.json fast.csv city.csv")
+      == CommandResult { exit_code: 1, stdout: expected }
+    expect run_command("two.json city.csv")
+      == refused(`no trace has samples in a column named "speed"`)
+  })
+}
+
+test "bad input is named, and nothing is reported" with scenarios {
+  with_tool(() => {
+    write_file("bad.csv", "time,range\n0,full\n")
+    write_file("empty.json", `{"readouts": []}`)
+    expect run_command("rules.json city.csv bad.csv")
+      == refused(`bad.csv: line 2: range: "full" isn't a number`)
+    expect run_command("empty.json city.csv") == refused("empty.json: there are no readouts")
+    expect run_command("rules.json none") == refused("none: no such file or folder")
+    expect run_command("none city.csv") == refused("none: no such file or folder")
+    expect run_command("rules.json").exit_code == 2
+  })
+}

@@ -1,0 +1,80 @@
+// Says which hysteresis to use for a readout, what it gains, and what rules out more.
+import printf
+import unicode
+import ./amount
+import ./study { Study }
+import ./trace { Trace }
+import ./tuning { Breach, Score }
+
+// Names come from files, so they mustn't be able to move the cursor or start a line.
+pub fn line(text: Str) -> Text { printf.replace_control_chars(text) + "\n" }
+
+pub fn indented_table(rows: [List<Text>], alignments: [unicode.Align]) -> Text {
+  unicode.format_table(rows, alignments).lines().map(row => "  {row}\n").join("")
+}
+
+pub fn with_unit(number: Str, study: Study) -> Text {
+  if study.readout.unit.is_empty() { number } else { "{number} {study.readout.unit}" }
+}
+
+fn breach_text(breach: Breach, study: Study, traces: [Trace]) -> Text {
+  grid = study.readout.display.grid
+  trace = traces[breach.drive]
+  row = trace.rows[trace.series(study.readout.column).rows[breach.sample]]
+  source = study.drives[breach.drive][breach.sample]
+  error = amount.text((breach.shown - source).abs())
+  limit = amount.text(grid.band_of(source).max_error)
+  "shows {grid.text(breach.shown)} for {amount.text(source)} at {trace.name}:{row.line}"
+    + " (error {error}, limit {limit})"
+}
+
+fn score_cells(hysteresis: Int, score: Score) -> List<Text> {
+  [amount.text(hysteresis), "{score.reversals}", "{score.changes}", amount.text(score.worst_error)]
+}
+
+const score_headings: List<Text> = ["hysteresis", "reversals", "changes", "worst error"]
+
+fn coverage(study: Study, traces: [Trace]) -> Text {
+  trials = study.tuning.trials
+  tried = trials.size.with_noun("amount", "amounts")
+  samples = study.drives.sum(drive => drive.size).with_noun("sample", "samples")
+  passed = trials.count(trial => trial.outcome is :passed(_))
+  var text = line("  Tried {tried} on {samples}, and {passed} passed.")
+  for index, drive in study.drives {
+    if drive.is_empty() {
+      text += line("  {traces[index].name} has no samples for this readout.")
+    }
+  }
+
+  text
+}
+
+pub fn text(study: Study, traces: [Trace]) -> Text {
+  title = "{study.readout.name} ({study.readout.display.rounding.description})"
+  plain = study.tuning.trials[0].outcome
+  best = study.tuning.best else {
+    :rejected(breach) = plain else panic("no trial passed")
+    return line("{title}: NO SETTING PASSES")
+      + coverage(study, traces)
+      + line("  Even plain rounding {breach_text(breach, study, traces)}.")
+      + line("  Use finer steps there, or a looser limit.")
+  }
+
+  :passed(plain_score) = plain else panic("hysteresis never makes an error smaller")
+  rows: List<List<Text>> = [
+    [""] + score_headings,
+    ["plain"] + score_cells(0, plain_score),
+    ["steadiest"] + score_cells(best.hysteresis, best.score),
+  ]
+  var summary = line("{title}: use hysteresis {with_unit(amount.text(best.hysteresis), study)}")
+    + indented_table(rows, [:left, :right, :right, :right, :right])
+    + coverage(study, traces)
+  for trial in study.tuning.trials {
+    :rejected(breach) = trial.outcome else continue
+    least = amount.text(trial.hysteresis)
+    summary += line("  The least that fails is {least}: it {breach_text(breach, study, traces)}.")
+    break
+  }
+
+  summary
+}
