@@ -7,6 +7,7 @@ import system
 import ./rules { Readout }
 import ./study { Study }
 import ./summary
+import ./timeline
 import ./trace { Trace }
 
 // Finds the hysteresis that keeps each dashboard readout steadiest within its error limit.
@@ -39,6 +40,13 @@ fn read_trace(file: cli.File, columns: [Text]) -> Trace {
   }
 }
 
+// The summaries come first, since a timeline can be long.
+fn report(studies: [Study], traces: [Trace]) -> Text {
+  summaries = studies.map(study => summary.text(study, traces))
+  timelines = studies.flat_map(study => traces.filter_map(trace => timeline.text(study, trace)))
+  (summaries + timelines).join("\n")
+}
+
 // Returns whether every readout has a setting that passes.
 fn run(options: Options) -> Bool {
   readouts = read_rules(options.rules)
@@ -48,8 +56,7 @@ fn run(options: Options) -> Bool {
     fail Failure.bad_input("no trace has samples in a column named \"{e.column}\"")
   }
 
-  sections = studies.map(study => summary.text(study, traces))
-  io.with_stdout(add => add(sections.join("\n"))) catch e {
+  io.with_stdout(add => add(report(studies, traces))) catch e {
     fail Failure.write_failed("the report is incomplete: {e.reason}")
   }
 

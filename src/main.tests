@@ -20,7 +20,7 @@ fn refused(message: Str) -> CommandResult {
   CommandResult { exit_code: 2, stderr: "steady-digits: {message}\n" }
 }
 
-const city_summary = """
+const city_report = """
   range (never overstates): use hysteresis 0.5 km
                hysteresis  reversals  changes  worst error
     plain               0          6        7          0.9
@@ -28,11 +28,18 @@ const city_summary = """
     Tried 5 amounts on 8 samples, and 4 passed.
     The least that fails is 2: it shows 98 for 99.9 at city.csv:9 (error 1.9, limit 1.5).
 
+  Timeline of range in city.csv
+    time  source  driver sees
+       0   100.3       100 km
+       1    99.8        99 km  holds through 3 plain changes
+       5    98.9        98 km
+       6   100.2        99 km  holds through 1 plain change
+
   """
 
-test "reports the steadiest amount that passes" with scenarios {
+test "reports the steadiest amount that passes, and its timeline" with scenarios {
   with_tool(
-    () => expect run_command("rules.json city.csv") == CommandResult { stdout: city_summary }
+    () => expect run_command("rules.json city.csv") == CommandResult { stdout: city_report }
   )
 }
 
@@ -71,6 +78,10 @@ test "exits with 1 if a readout can't pass, and still tunes the others" with sce
         Tried 1 amount on 1 sample, and 1 passed.
         city.csv has no samples for this readout.
 
+      Timeline of speed in fast.csv
+        time  source  driver sees
+           0     130          130
+
       """
     expect run_command("two.json fast.csv city.csv")
       == CommandResult { exit_code: 1, stdout: expected }
@@ -89,5 +100,30 @@ test "bad input is named, and nothing is reported" with scenarios {
     expect run_command("rules.json none") == refused("none: no such file or folder")
     expect run_command("none city.csv") == refused("none: no such file or folder")
     expect run_command("rules.json").exit_code == 2
+  })
+}
+
+test "a timeline follows a gappy source through zero and into a coarser step" with scenarios {
+  with_tool(() => {
+    write_file(
+      "air.json",
+      `
+        {"readouts": [{
+          "name": "air\u001b", "column": "t", "unit": "°C", "rounding": "never_overstate",
+          "max_error": 1, "steps": [{"step": 0.5}, {"from": 10, "step": 1}], "hysteresis": []
+        }]}
+        `,
+    )
+    write_file("air.csv", "time,t\n0.0,\n0.5,-10.2\n1.0,-0.1\n1.5,\n2.0,0\n2.5,9.99999999999999\n")
+    expected = """
+      Timeline of air\u{fffd} in air.csv
+        time       source  driver sees
+         0.5        -10.2       -11 °C
+         1.0         -0.1      -0.5 °C
+         2.0            0       0.0 °C
+         2.5  9.999999999       9.5 °C
+
+      """
+    expect run_command("air.json air.csv").stdout.cut_text("\n\n").1 == expected
   })
 }
