@@ -1,4 +1,4 @@
-// steady-digits RULES TRACE...
+// steady-digits [--trials] RULES TRACE...
 //
 // This is the only module that reads or writes anything.
 import cli
@@ -14,6 +14,7 @@ import ./trace { Trace }
 data Options {
   rules: cli.File,  // a JSON file of the readouts' steps, rounding and error limits
   traces: Traces,   // CSV files, each with a column named time and a column for each source
+  trials: Bool,     // also list every amount that was tried
 }
 
 type Traces = List<cli.File> where it.size > 0
@@ -41,10 +42,14 @@ fn read_trace(file: cli.File, columns: [Text]) -> Trace {
 }
 
 // The summaries come first, since a timeline can be long.
-fn report(studies: [Study], traces: [Trace]) -> Text {
-  summaries = studies.map(study => summary.text(study, traces))
-  timelines = studies.flat_map(study => traces.filter_map(trace => timeline.text(study, trace)))
-  (summaries + timelines).join("\n")
+fn report(studies: [Study], traces: [Trace], lists_trials: Bool) -> Text {
+  var sections = studies.map(study => summary.text(study, traces))
+  if lists_trials {
+    sections += studies.map(study => summary.trials_text(study, traces))
+  }
+
+  sections += studies.flat_map(study => traces.filter_map(trace => timeline.text(study, trace)))
+  sections.join("\n")
 }
 
 // Returns whether every readout has a setting that passes.
@@ -56,7 +61,7 @@ fn run(options: Options) -> Bool {
     fail Failure.bad_input("no trace has samples in a column named \"{e.column}\"")
   }
 
-  io.with_stdout(add => add(report(studies, traces))) catch e {
+  io.with_stdout(add => add(report(studies, traces, options.trials))) catch e {
     fail Failure.write_failed("the report is incomplete: {e.reason}")
   }
 

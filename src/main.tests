@@ -127,3 +127,20 @@ test "a timeline follows a gappy source through zero and into a coarser step" wi
     expect run_command("air.json air.csv").stdout.cut_text("\n\n").1 == expected
   })
 }
+
+test "--trials lists every amount" with scenarios {
+  with_tool(() => {
+    trials = """
+      Trials of range
+        hysteresis  reversals  changes  worst error
+                 0          6        7          0.9
+               0.2          4        5          1.1
+               0.5          1        3          1.4  steadiest
+                 1          1        3          1.4
+                 2          -        -            -  rejected: shows 98 for 99.9 at city.csv:9 (error 1.9, limit 1.5)
+
+      """
+    expect run_command("--trials rules.json city.csv")
+      == CommandResult { stdout: city_report.replace("Timeline", "{trials}\nTimeline") }
+  })
+}

@@ -78,3 +78,22 @@ pub fn text(study: Study, traces: [Trace]) -> Text {
 
   summary
 }
+
+// Lists every amount that was tried, to show what a little more or less would do.
+pub fn trials_text(study: Study, traces: [Trace]) -> Text {
+  var rows: List<List<Text>> = [score_headings]
+  for trial in study.tuning.trials {
+    is_best = study.tuning.best?.hysteresis == trial.hysteresis
+    rows.push(match trial.outcome {
+      :passed(score) if is_best => score_cells(trial.hysteresis, score) + ["steadiest"]
+      :passed(score) => score_cells(trial.hysteresis, score)
+      :rejected(breach) => {
+        reason = "rejected: {breach_text(breach, study, traces)}"
+        [amount.text(trial.hysteresis), "-", "-", "-", reason]
+      }
+    })
+  }
+
+  line("Trials of {study.readout.name}")
+    + indented_table(rows, [:right, :right, :right, :right, :left])
+}
