@@ -1,9 +1,10 @@
-// steady-digits [--trials] RULES TRACE...
+// steady-digits [--trials] [--csv FILE] RULES TRACE...
 //
 // This is the only module that reads or writes anything.
 import cli
 import io
 import system
+import ./export
 import ./rules { Readout }
 import ./study { Study }
 import ./summary
@@ -15,11 +16,12 @@ data Options {
   rules: cli.File,  // a JSON file of the readouts' steps, rounding and error limits
   traces: Traces,   // CSV files, each with a column named time and a column for each source
   trials: Bool,     // also list every amount that was tried
+  csv: cli.File?,   // save the timeline to FILE, with a row for every sample
 }
 
 type Traces = List<cli.File> where it.size > 0
 
-Options is cli.Cli { rules as "RULES", traces as "TRACE" }
+Options is cli.Cli { rules as "RULES", traces as "TRACE", csv as "--csv FILE" }
 
 type Failure = bad_input(Text) | write_failed(Text)
 
@@ -38,6 +40,20 @@ fn read_trace(file: cli.File, columns: [Text]) -> Trace {
       io.Error(cause) => "{file}: {cause.reason}"
       trace.Invalid(invalid) => "{file}: {invalid.message}"
     })
+  }
+}
+
+fn save_csv(out: cli.File, options: Options, studies: [Study], traces: [Trace]) {
+  {
+    is_input = io.is_same_file(out.path(), options.rules.path())
+      or options.traces.any(file => io.is_same_file(out.path(), file.path()))
+    if is_input {
+      fail Failure.bad_input("{out}: --csv would overwrite an input")
+    }
+
+    io.save_or_print(out.path(), add => export.write(studies, traces, add))
+  } catch io.Error(e) {
+    fail Failure.write_failed("{out}: {e.reason}")
   }
 }
 
@@ -61,6 +77,7 @@ fn run(options: Options) -> Bool {
     fail Failure.bad_input("no trace has samples in a column named \"{e.column}\"")
   }
 
+  if options.csv is some(out) { save_csv(out, options, studies, traces) }
   io.with_stdout(add => add(report(studies, traces, options.trials))) catch e {
     fail Failure.write_failed("the report is incomplete: {e.reason}")
   }

@@ -1,5 +1,5 @@
 // These tests run the real main on a simulated machine.
-import server/scenarios { CommandResult, run_command, write_file }
+import server/scenarios { CommandResult, check_all_or_nothing, read_file, run_command, write_file }
 
 const rules_file = `
   {"readouts": [{
@@ -142,5 +142,50 @@ test "--trials lists every amount" with scenarios {
       """
     expect run_command("--trials rules.json city.csv")
       == CommandResult { stdout: city_report.replace("Timeline", "{trials}\nTimeline") }
+  })
+}
+
+test "--csv saves every sample" with scenarios {
+  with_tool(() => {
+    expect run_command("rules.json city.csv --csv out.csv") == CommandResult { stdout: city_report }
+    expect read_file("out.csv") == """
+      readout,trace,time,source,plain,shown
+      range,city.csv,0,100.3,100,100
+      range,city.csv,1,99.8,99,99
+      range,city.csv,2,100.1,100,99
+      range,city.csv,3,99.6,99,99
+      range,city.csv,4,100.4,100,99
+      range,city.csv,5,98.9,98,98
+      range,city.csv,6,100.2,100,99
+      range,city.csv,7,99.9,99,99
+
+      """
+  })
+}
+
+test "--csv shows nothing for a readout that can't pass" with scenarios {
+  with_tool(() => {
+    write_file("low.csv", "time,range\n0,\n1,-100.5\n")
+    write_file("tight.json", rules_file.replace("6", "4"))
+    expect run_command("tight.json low.csv --csv out.csv").exit_code == 1
+    expect read_file("out.csv")
+      == "readout,trace,time,source,plain,shown\nrange,low.csv,1,-100.5,-105,\n"
+  })
+}
+
+test "--csv never overwrites an input" with scenarios {
+  with_tool(() => {
+    expect run_command("rules.json city.csv --csv ./city.csv")
+      == refused("./city.csv: --csv would overwrite an input")
+    expect run_command("rules.json city.csv --csv rules.json")
+      == refused("rules.json: --csv would overwrite an input")
+    expect read_file("city.csv") == city and read_file("rules.json") == rules_file
+  })
+}
+
+test "whatever fails, the CSV is the old one or the new one" with scenarios {
+  with_tool(() => {
+    write_file("out.csv", "old\n")
+    check_all_or_nothing("rules.json city.csv --csv out.csv")
   })
 }
