@@ -1,0 +1,41 @@
+#!/bin/sh
+# Tunes three readouts on a long noisy drive, and checks every saved sample against the rules with
+# awk, which shares no code with the program. Set ROWS to try another length.
+set -eu
+rows=${ROWS:-100000}
+
+awk -v rows="$rows" 'BEGIN {
+  print "time,range,speed,outside"
+  for (n = 0; n < rows; n++) {
+    printf "%.1f,%.2f,%.2f,%.2f\n", n / 10, 400 - 390 * n / rows + rand(),
+      70 + 60 * sin(n / 3000) + rand(), 8 * sin(n / 9000) + rand() / 4
+  }
+}' > drive.csv
+
+start=$(date +%s)
+"$PROGRAM" "$(dirname "$0")/../examples/rules.json" drive.csv --csv timeline.csv > report
+echo "$rows rows of three readouts took $(( $(date +%s) - start )) s"
+
+# All amounts are compared in whole hundredths.
+awk -F, -v rows="$rows" '
+  function hundredths(x) { return int(x * 100 + (x < 0 ? -0.5 : 0.5)) }
+  function need(holds, rule) { if (!holds) { print rule ": " $0; broken = 1; exit 1 } }
+  NR == 1 { next }
+  { source = hundredths($4); shown = hundredths($6); error = shown - source }
+  { need($6 != "", "nothing is shown") }
+  $1 == "range" {
+    need(error <= 0, "overstated")
+    need(shown % (shown < 10000 ? 100 : shown < 30000 ? 500 : 1000) == 0, "off the grid")
+    need(-error <= (source < 10000 ? 300 : source < 30000 ? 800 : 1500), "over the limit")
+  }
+  $1 == "speed" {
+    need(error >= 0, "understated")
+    need(shown % 100 == 0, "off the grid")
+    need(error <= 200, "over the limit")
+  }
+  $1 == "outside" {
+    need(shown % 50 == 0, "off the grid")
+    need(-60 <= error && error <= 60, "over the limit")
+  }
+  END { if (!broken) need(NR == 3 * rows + 1, "samples are missing") }
+' timeline.csv
