@@ -17,8 +17,15 @@ pub spec fn Display.may_show(self, shown: Int, source: Int) -> Bool {
     and (@rounding is not :never_understate or shown >= source)
 }
 
+// Whether nothing that may be shown is closer to the source than `shown`.
+pub spec fn Display.is_closest(self, shown: Int, source: Int) -> Bool {
+  every other: Int {
+    if @may_show(other, source) { (shown - source).abs() <= (other - source).abs() }
+  }
+}
+
 fn Display.round(self, target: Target) -> Shown {
-  claim @may_show(result, target)
+  claim @may_show(result, target) and @is_closest(result, target)
 
   match @rounding {
     :never_overstate => @grid.round_down(target)
@@ -34,6 +41,7 @@ fn Display.round(self, target: Target) -> Shown {
 // them back. No hysteresis holds the digits on the side of the source where they may not be.
 fn Display.next(self, shown: Shown, source: Source, hysteresis: Distance) -> Shown {
   claim if @grid.has(shown) { @may_show(result, source) }
+  claim if @grid.has(shown) and hysteresis == 0 { @is_closest(result, source) }
 
   if source > shown {
     delay = if @rounding is :never_understate { 0 } else { hysteresis }
@@ -48,6 +56,11 @@ fn Display.next(self, shown: Shown, source: Source, hysteresis: Distance) -> Sho
 pub fn Display.replay(self, sources: [Source], hysteresis: Distance) -> List<Shown> {
   claim result.size == sources.size
   claim every i in 0..sources.size { @may_show(result[i], sources[i]) }
+
+  // So if plain rounding breaks an error limit, every amount of hysteresis does.
+  claim if hysteresis == 0 {
+    every i in 0..sources.size { @is_closest(result[i], sources[i]) }
+  }
 
   var timeline = List<Shown>()
   timeline.reserve(sources.size)
