@@ -19,3 +19,17 @@
 4. The settings that I'm told to use are the steadiest of those that were tried and passed.
 5. The digits never turn back unless the source has moved back by more than the hysteresis.
 6. The timeline shows what the driver would see with the settings that I'm told to use.
+
+## Other rules
+- A value's size is its distance from zero, so the grid below zero mirrors the one above. Overstating
+  is by value: -4 overstates -4.5.
+- An error of exactly the limit passes. A tie in `nearest` goes away from zero.
+- A displayed value is written with as many places as its step has.
+- A source with more than nine places is compared exactly, but it and its error are printed to nine.
+- Times are numbers. They may repeat but not go backward, and they only label the timeline.
+- A cell that isn't a number, such as NaN, stops the run. Columns that no readout uses aren't checked.
+- A trace may lack some readouts, and the summary says so. A trace with no samples for any readout, or
+  a readout with none in any trace, stops the run.
+- An unknown field in the rules, or two readouts with one name, stops the run.
+- A readout with no passing setting has no printed timeline, and its `shown` column in the CSV is blank.
+- `--csv` replaces its file whole or not at all, and refuses to overwrite an input.
