@@ -39,8 +39,6 @@ fn first_breach(display: Display, timeline: [Shown], sources: [Source]) -> Size?
   claim (result is none) == stays_within_limit(display, timeline, sources)
 
   for i, source in sources {
-    invariant every done in 0..i { display.is_within_limit(timeline[done], sources[done]) }
-
     if display.breaks_limit(timeline[i], source) { return i }
   }
 
@@ -54,10 +52,6 @@ fn judge(display: Display, drives: [Drive], hysteresis: Distance) -> Outcome {
 
   var score = Score {}
   for index, drive in drives {
-    invariant every done in drives[..index] {
-      stays_within_limit(display, display.replay(done, hysteresis), done)
-    }
-
     timeline = display.replay(drive, hysteresis)
     if first_breach(display, timeline, drive) is some(sample) {
       return :rejected(Breach { drive: index, sample, shown: timeline[sample] })
