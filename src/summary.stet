@@ -39,7 +39,7 @@ fn coverage(study: Study, traces: [Trace]) -> Text {
   tried = trials.size.with_noun("amount", "amounts")
   samples = study.drives.sum(drive => drive.size).with_noun("sample", "samples")
   passed = trials.count(trial => trial.outcome is :passed(_))
-  var text = line("  Tried {tried} on {samples}, and {passed} passed.")
+  var text = line("  Tried {tried} on {samples}, and {passed.with_commas()} passed.")
   for index, drive in study.drives {
     if drive.is_empty() {
       text += line("  {traces[index].name} has no samples for this readout.")
