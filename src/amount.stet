@@ -35,18 +35,37 @@ pub fn read_source(text: Str) -> Source {
   Source.of(if written.is_negative { -size } else { size }) else fail Problem.out_of_range
 }
 
+// Whether `digits` is exactly `amount`, written in decimal with this many places.
+spec fn spells_with_places(digits: [u8], amount: Int, count: Int) -> Bool {
+  last_place = pow10(places - count)
+  amount % last_place == 0 and digits == fixed_point_text(amount / last_place, count)
+}
+
+// Whether `digits` is exactly `amount`, with nothing rounded or cut off.
+pub spec fn spells(digits: [u8], amount: Int) -> Bool {
+  any count in 0..=places { spells_with_places(digits, amount, count) }
+}
+
 // Writes an amount with no more places than it needs.
-pub fn text(amount: Int) -> Text { decimal.text(amount, places).without_trailing_zeros() }
+pub fn text(amount: Int) -> Text {
+  claim spells(result, amount)
+
+  text_in_steps(amount, amount)
+}
 
 // Writes a multiple of `step` with as many places as the step has, so that 7 in steps of 0.5 is
 // 7.0.
 pub fn text_in_steps(amount: Int, step: Int) -> Text {
-  var full = decimal.text(amount, places), rest = step
-  for _ in 0..places {
-    if rest % 10 != 0 { break }
-    rest /= 10
-    _ = full.pop()
+  claim if amount == step or (step > 0 and amount % step == 0) { spells(result, amount) }
+
+  var count = places, last_place = 1
+  while count > 0 and step % (last_place * 10) == 0 {
+    invariant 0 <= count <= places and last_place == pow10(places - count)
+    invariant step % last_place == 0
+
+    count -= 1
+    last_place *= 10
   }
 
-  full.trim_suffix(".")
+  decimal.text(amount / last_place, count)
 }

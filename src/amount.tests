@@ -39,3 +39,23 @@ test "writes as many places as the step has" {
   expect text_in_steps(100 * one, 10 * one) == "100"
   expect text_in_steps(0, one) == "0"
 }
+
+test "the least and the largest amounts are written in full" {
+  expect text(-1) == "-0.000000001"
+  expect text(largest - 1) == "999999999.999999999"
+  expect text_in_steps(-3 * largest, millionth) == "-3000000000.000000"
+}
+
+type Digit = Int where 1 <= it <= 9
+
+test "a multiple of any step reads back, and has the step's places" (
+  multiple: i16,
+  leading: u8,
+  last: Digit,
+) {
+  zeros = each(0..=10)
+  step = (10 * Int(leading) + last) * 10.pow(zeros)
+  digits = text_in_steps(multiple * step, step)
+  expect decimal.read(digits, places) == multiple * step
+  expect (digits.cut('.').1 else "").size == max(places - zeros, 0)
+}

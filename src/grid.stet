@@ -114,4 +114,8 @@ pub fn Grid.round_to_nearest(self, target: Target) -> Shown {
   if target - below < above - target or (is_tie and target < 0) { below } else { above }
 }
 
-pub fn Grid.text(self, shown: Shown) -> Text { amount.text_in_steps(shown, @band_of(shown).step) }
+pub fn Grid.text(self, shown: Shown) -> Text {
+  claim if @has(shown) { amount.spells(result, shown) }
+
+  amount.text_in_steps(shown, @band_of(shown).step)
+}

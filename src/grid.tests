@@ -41,3 +41,12 @@ test "the largest targets round without overflow" {
   expect grid.round_up(2 * largest) == 3 * (largest - 1)
   expect grid.round_down(-2 * largest) == -3 * (largest - 1)
 }
+
+test "a value is written in the step for its own size" {
+  bands: List<Band> = [
+    Band { from: 0, step: amount.one / 4, max_error: 0 },
+    Band { from: amount.one, step: amount.one, max_error: 0 },
+  ]
+  expect Grid { bands }.text(-3 * amount.one / 4) == "-0.75"
+  expect Grid { bands }.text(-amount.one) == "-1"
+}
