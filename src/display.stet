@@ -43,6 +43,14 @@ fn Display.next(self, shown: Shown, source: Source, hysteresis: Distance) -> Sho
   claim if @grid.has(shown) { @may_show(result, source) }
   claim if @grid.has(shown) and hysteresis == 0 { @is_closest(result, source) }
 
+  // Digits that could have stayed never move further from the source.
+  claim if @may_show(shown, source) { (result - source).abs() <= (shown - source).abs() }
+
+  // They never stick, but lag plain rounding by at most the hysteresis.
+  claim if @grid.has(shown) {
+    @round(source - hysteresis) <= result <= @round(source + hysteresis)
+  }
+
   if source > shown {
     delay = if @rounding is :never_understate { 0 } else { hysteresis }
     max(shown, @round(source - delay))
@@ -52,10 +60,21 @@ fn Display.next(self, shown: Shown, source: Source, hysteresis: Distance) -> Sho
   }
 }
 
+// Whether the digits change at sample `first`, stand still, and then go the other way at `second`.
+pub spec fn turns_back(timeline: [Shown], first: Int, second: Int) -> Bool {
+  0 < first < second < timeline.size
+    and (every i in first..second { timeline[i] == timeline[first] })
+    and ((timeline[first - 1] < timeline[first] and timeline[second] < timeline[first])
+      or (timeline[first - 1] > timeline[first] and timeline[second] > timeline[first]))
+}
+
 // Returns what's shown at each sample of one drive. The first sample is rounded plainly.
 pub fn Display.replay(self, sources: [Source], hysteresis: Distance) -> List<Shown> {
   claim result.size == sources.size
   claim every i in 0..sources.size { @may_show(result[i], sources[i]) }
+
+  claim if sources.size > 0 { result[0] == @round(sources[0]) }
+  claim every i in 1..sources.size { result[i] == @next(result[i - 1], sources[i], hysteresis) }
 
   // So if plain rounding breaks an error limit, every amount of hysteresis does.
   claim if hysteresis == 0 {
@@ -108,5 +127,34 @@ pub proof fn noise_cannot_undo_a_change(
 
   claim if before > changed and display.next(changed, second, hysteresis) > changed {
     second > first + hysteresis
+  }
+}
+
+// Wherever the digits turn back in a drive, the source has moved that way by more than the
+// hysteresis since their last change.
+pub proof fn noise_cannot_turn_a_replay_back(
+  display: Display,
+  sources: [Source],
+  hysteresis: Distance,
+  first: Size,
+  second: Size,
+) {
+  spec timeline = display.replay(sources, hysteresis)
+  claim if turns_back(timeline, first, second) {
+    if timeline[second] < timeline[first] {
+      sources[second] < sources[first] - hysteresis
+    } else {
+      sources[second] > sources[first] + hysteresis
+    }
+  }
+
+  if turns_back(timeline, first, second) {
+    noise_cannot_undo_a_change(
+      display,
+      timeline[first - 1],
+      sources[first],
+      sources[second],
+      hysteresis,
+    )
   }
 }

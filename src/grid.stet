@@ -109,6 +109,12 @@ pub fn Grid.round_to_nearest(self, target: Target) -> Shown {
     if @has(value) { (result - target).abs() <= (value - target).abs() }
   }
 
+  claim every value: Int {
+    if @has(value) and (value - target).abs() == (result - target).abs() {
+      value.abs() <= result.abs()
+    }
+  }
+
   (below, above) = @around(target)
   is_tie = target - below == above - target
   if target - below < above - target or (is_tie and target < 0) { below } else { above }
