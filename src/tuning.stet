@@ -1,6 +1,6 @@
 // Tries amounts of hysteresis on recorded drives, and picks the steadiest that passes.
 import ./amount { Distance, Source }
-import ./display { Display }
+import ./display { Display, turns_back }
 import ./grid { Shown }
 
 pub type Drive = List<Source>
@@ -16,15 +16,53 @@ pub data Trial { hysteresis: Distance, outcome: Outcome }
 pub data Choice { hysteresis: Distance, score: Score }
 pub data Tuning { trials: List<Trial>, best: Choice? }
 
+spec fn is_change(timeline: [Shown], at: Int) -> Bool {
+  0 < at < timeline.size and timeline[at] != timeline[at - 1]
+}
+
+spec fn is_reversal(timeline: [Shown], at: Int) -> Bool {
+  any before in 0..at { turns_back(timeline, before, at) }
+}
+
+spec fn changes_in(timeline: [Shown]) -> Int {
+  range_list(0, timeline.size).count(at => is_change(timeline, at))
+}
+
+spec fn reversals_in(timeline: [Shown]) -> Int {
+  range_list(0, timeline.size).count(at => is_reversal(timeline, at))
+}
+
 fn Score.add_drive(edit self, timeline: [Shown], sources: [Source]) {
+  require timeline.size == sources.size
+
+  claim @changes == old @changes + changes_in(timeline)
+  claim @reversals == old @reversals + reversals_in(timeline)
+  claim @worst_error >= old @worst_error
+  claim every i in 0..sources.size { (timeline[i] - sources[i]).abs() <= @worst_error }
+  claim @worst_error == old @worst_error
+    or any i in 0..sources.size { (timeline[i] - sources[i]).abs() == @worst_error }
+
   var direction = 0
+  spec var last_change = 0
   for i, shown in timeline {
+    invariant @changes == old @changes + range_list(0, i).count(at => is_change(timeline, at))
+    invariant @reversals == old @reversals + range_list(0, i).count(at => is_reversal(timeline, at))
+    invariant last_change == 0 or 0 < last_change < i
+    invariant every at in last_change..i { timeline[at] == timeline[last_change] }
+    invariant (last_change == 0) == (direction == 0)
+    invariant if last_change > 0 {
+      direction == (timeline[last_change] - timeline[last_change - 1]).sign()
+    }
+
     @worst_error = max(@worst_error, (shown - sources[i]).abs())
     if i == 0 or shown == timeline[i - 1] { continue }
     move = if shown > timeline[i - 1] { 1 } else { -1 }
+    prove turns_back(timeline, last_change, i) == (move == -direction)
+    prove is_reversal(timeline, i) == (move == -direction)
     @changes += 1
     if move == -direction { @reversals += 1 }
     direction = move
+    spec last_change = i
   }
 }
 
@@ -48,6 +86,28 @@ fn first_breach(display: Display, timeline: [Shown], sources: [Source]) -> Size?
 fn judge(display: Display, drives: [Drive], hysteresis: Distance) -> Outcome {
   claim (result is :passed(_)) == every drive in drives {
     stays_within_limit(display, display.replay(drive, hysteresis), drive)
+  }
+
+  claim if result is :passed(score) {
+    score.changes == drives.sum(drive => changes_in(display.replay(drive, hysteresis)))
+      and score.reversals == drives.sum(drive => reversals_in(display.replay(drive, hysteresis)))
+  }
+
+  // The worst error is the largest at any sample.
+  claim if result is :passed(score) {
+    every drive in drives {
+      every i, shown in display.replay(drive, hysteresis) {
+        (shown - drive[i]).abs() <= score.worst_error
+      }
+    }
+  }
+
+  claim if result is :passed(score) and score.worst_error != 0 {
+    any drive in drives {
+      any i, shown in display.replay(drive, hysteresis) {
+        (shown - drive[i]).abs() == score.worst_error
+      }
+    }
   }
 
   var score = Score {}
