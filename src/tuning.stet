@@ -71,10 +71,23 @@ spec fn stays_within_limit(display: Display, timeline: [Shown], sources: [Source
     and every i in 0..sources.size { display.is_within_limit(timeline[i], sources[i]) }
 }
 
+spec fn first_breaks_limit_at(
+  display: Display,
+  timeline: [Shown],
+  sources: [Source],
+  at: Int,
+) -> Bool {
+  0 <= at < sources.size
+    and timeline.size == sources.size
+    and not display.is_within_limit(timeline[at], sources[at])
+    and every i in 0..at { display.is_within_limit(timeline[i], sources[i]) }
+}
+
 fn first_breach(display: Display, timeline: [Shown], sources: [Source]) -> Size? {
   require timeline.size == sources.size
 
   claim (result is none) == stays_within_limit(display, timeline, sources)
+  claim if result is some(at) { first_breaks_limit_at(display, timeline, sources, at) }
 
   for i, source in sources {
     if display.breaks_limit(timeline[i], source) { return i }
@@ -86,6 +99,24 @@ fn first_breach(display: Display, timeline: [Shown], sources: [Source]) -> Size?
 fn judge(display: Display, drives: [Drive], hysteresis: Distance) -> Outcome {
   claim (result is :passed(_)) == every drive in drives {
     stays_within_limit(display, display.replay(drive, hysteresis), drive)
+  }
+
+  // A breach is the first sample that breaks the limit, in the first drive that has one.
+  claim if result is :rejected(breach) {
+    breach.drive < drives.size
+      and first_breaks_limit_at(
+        display,
+        display.replay(drives[breach.drive], hysteresis),
+        drives[breach.drive],
+        breach.sample,
+      )
+      and breach.shown == display.replay(drives[breach.drive], hysteresis)[breach.sample]
+  }
+
+  claim if result is :rejected(breach) {
+    every drive in drives[..breach.drive] {
+      stays_within_limit(display, display.replay(drive, hysteresis), drive)
+    }
   }
 
   claim if result is :passed(score) {
@@ -164,6 +195,12 @@ spec fn is_no_worse(best: Choice, hysteresis: Int, score: Score) -> Bool {
 
 // Every amount is tried, because a larger one can pass where a smaller one doesn't.
 pub fn tune(display: Display, drives: [Drive], amounts: [Distance]) -> Tuning {
+  // There's a trial for each amount, in order, with that amount's own outcome.
+  claim result.trials.size == amounts.size
+  claim every i, trial in result.trials {
+    trial.hysteresis == amounts[i] and trial.outcome == judge(display, drives, amounts[i])
+  }
+
   // What's recommended keeps to the error limit on every sample of every drive.
   claim if result.best is some(best) {
     amounts.has(best.hysteresis) and every drive in drives {

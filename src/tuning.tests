@@ -18,6 +18,11 @@ test "one sample of one drive is enough to reject the steadiest amount" {
   expect tuning.best?.hysteresis == 2
 }
 
+test "of several samples that break the limit, the first is named" {
+  expect judge(in_tens(:nearest, 2), [[], [0, 10], [1, 14, 5], [4]], 0)
+    == :rejected(Breach { drive: 2, sample: 1, shown: 10 })
+}
+
 test "each drive starts afresh" {
   expect judge(in_tens(:nearest, 5), [[0, 10], [90, 80]], 0) == :passed(Score { changes: 2 })
 }
