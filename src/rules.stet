@@ -6,13 +6,14 @@ import ./grid { Band, Grid }
 import ./sweep
 import ./trace { time_column }
 
-pub data Readout {
-  name: Text,
-  column: Text,
-  unit: Text,
-  display: Display,
-  amounts: List<Distance>,  // These rise, and begin with 0, which is plain rounding.
+pub type Readout {
+  pub readonly name: Text,
+  pub readonly column: Text,
+  pub readonly unit: Text,
+  pub readonly display: Display,
+  pub readonly amounts: List<Distance>,
 }
+  claim sweep.rises_from_zero(@amounts)
 
 pub data Invalid { message: Text }
 
@@ -66,6 +67,12 @@ fn read_grid(entry: ReadoutEntry) -> Grid {
 }
 
 fn listed_amounts(listed: [Number]) -> List<Distance> {
+  claim sweep.rises_from_zero(result)
+  claim every number in listed { result.has(distance(number)) }
+  claim every tried in result {
+    tried == 0 or any number in listed { distance(number) == tried }
+  }
+
   var amounts = listed.map(number => distance(number))
   amounts.push(0)
   amounts.sort()

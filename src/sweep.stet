@@ -2,17 +2,34 @@
 import ./amount { Distance, millionth }
 import ./grid { Grid }
 
+// The summary takes the first amount for plain rounding, and the first that fails for the least.
+pub spec fn rises_from_zero(amounts: [Distance]) -> Bool {
+  amounts.size > 0 and amounts[0] == 0 and every i in 0..amounts.size {
+    every j in 0..i { amounts[j] < amounts[i] }
+  }
+}
+
 // Returns 0, and each amount of two significant digits from about a hundredth of the finest step up
 // to the loosest error limit. That's as fine for small steps as for large, and is never more than
 // 90 amounts for each power of ten.
 pub fn amounts_for(grid: Grid) -> List<Distance> {
+  claim rises_from_zero(result)
+
   finest = grid.bands.map(band => band.step).min() else panic("a grid has a band")
   loosest = grid.bands.map(band => band.max_error).max() else panic("a grid has a band")
   var increment = millionth
-  while increment * 10 <= finest / 100 { increment *= 10 }
+  while increment * 10 <= finest / 100 {
+    invariant increment > 0
+
+    increment *= 10
+  }
 
   var amounts = List<Distance>(), hysteresis = 0
   while hysteresis < loosest {
+    invariant increment > 0
+    invariant if amounts.is_empty() { hysteresis == 0 } else { rises_from_zero(amounts) }
+    invariant every tried in amounts { tried < hysteresis and tried < loosest }
+
     amounts.push(hysteresis)
     if hysteresis / 100 >= increment { increment *= 10 }
     hysteresis += increment
