@@ -37,6 +37,14 @@ data ReadoutEntry {
 
 fn distance(number: Number) -> Distance { number.units * millionth }
 
+// Whether a band has the numbers that were written. A step's own limit replaces the readout's.
+spec fn is_as_written(band: Band, entry: StepEntry, readout_limit: Number?) -> Bool {
+  band.from == entry.from.units * millionth
+    and band.step == entry.step.units * millionth
+    and (entry.max_error else readout_limit) is some(limit)
+    and band.max_error == limit.units * millionth
+}
+
 fn read_band(entry: StepEntry, readout_limit: Number?) -> Band {
   from = distance(entry.from)
   step = distance(entry.step)
@@ -81,6 +89,23 @@ fn listed_amounts(listed: [Number]) -> List<Distance> {
 }
 
 fn read_readout(entry: ReadoutEntry) -> Readout {
+  claim if succeeds {
+    result.name == entry.name
+      and result.column == (entry.column else entry.name)
+      and result.display.rounding == entry.rounding
+  }
+
+  claim if succeeds {
+    result.display.grid.bands.size == entry.steps.size
+      and every i, band in result.display.grid.bands {
+        is_as_written(band, entry.steps[i], entry.max_error)
+      }
+  }
+
+  claim if succeeds and entry.hysteresis is some(listed) {
+    result.amounts == listed_amounts(listed)
+  }
+
   column = entry.column else entry.name
   if column == time_column {
     fail Invalid { message: "the column \"{time_column}\" holds the times, and can't be a source" }

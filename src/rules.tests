@@ -61,6 +61,13 @@ test "no safety rule has a default, and a misspelled one isn't skipped" {
   expect steps_refusal(`[{"step": 1, "max_eror": 1}]`).contains("max_eror")
 }
 
+test "a rule that's given twice is refused, so that neither is skipped" {
+  fields = `"rounding": "never_overstate", "max_error": 1, "steps": [{"step": 1}]`
+  expect refusal(file_with(fields + `, "rounding": "nearest"`))
+    == `"readouts[0].rounding": appears twice`
+  expect refusal(file_with(fields + `, "max_error": 9`)) == `"readouts[0].max_error": appears twice`
+}
+
 test "names have to be usable" {
   fields = `"rounding": "nearest", "max_error": 1, "steps": [{"step": 1}]`
   expect refusal(`{"readouts": []}`) == "there are no readouts"
