@@ -1,15 +1,31 @@
 // One readout, tuned on all of the traces.
+import ./amount { Distance }
 import ./rules { Readout }
 import ./trace { Trace }
-import ./tuning { Drive, Tuning }
+import ./tuning { Breach, Drive, Outcome, Tuning }
 
 // There's a drive for each trace, in the same order. It's empty if the trace has no samples for
 // this readout.
-pub data Study { readout: Readout, drives: List<Drive>, tuning: Tuning }
+pub type Study {
+  pub readonly readout: Readout,
+  pub readonly drives: List<Drive>,
+  pub readonly tuning: Tuning,
+}
+  claim tuning.tune(@readout.display, @drives, @readout.amounts) returns _
+  claim @tuning == tuning.tune(@readout.display, @drives, @readout.amounts)
 
 pub data NoSamples { column: Text }
 
+// Whether the drives are the samples in this readout's column of `traces`.
+pub spec fn Study.is_of(self, traces: [Trace]) -> Bool {
+  @drives.size == traces.size
+    and every i, trace in traces { @drives[i] == trace.series(@readout.column).sources }
+}
+
 pub fn Study.new(readout: Readout, traces: [Trace]) -> Study {
+  claim fails == every trace in traces { trace.series(readout.column).sources.is_empty() }
+  claim if succeeds { result.readout == readout and result.is_of(traces) }
+
   drives = traces.map(trace => trace.series(readout.column).sources)
 
   // Otherwise a misspelled column would pass with any settings.
@@ -17,4 +33,34 @@ pub fn Study.new(readout: Readout, traces: [Trace]) -> Study {
 
   tuned = tuning.tune(readout.display, drives, readout.amounts)
   Study { readout, drives, tuning: tuned }
+}
+
+// Returns the outcome of rounding with no hysteresis.
+pub fn Study.plain(self) -> Outcome {
+  claim result == tuning.judge(@readout.display, @drives, 0)
+
+  // If plain rounding fails, so does every amount.
+  claim (result is :passed(_)) == (@tuning.best is not none)
+
+  @tuning.trials[0].outcome
+}
+
+// Returns the least amount that was rejected, and why.
+pub fn Study.least_rejected(self) -> (Distance, Breach)? {
+  claim if result is some((least, breach)) {
+    @readout.amounts.has(least)
+      and tuning.judge(@readout.display, @drives, least) == :rejected(breach)
+  }
+
+  claim every hysteresis in @readout.amounts {
+    if tuning.judge(@readout.display, @drives, hysteresis) is :rejected(_) {
+      result is some((least, _)) and least <= hysteresis
+    }
+  }
+
+  for trial in @tuning.trials {
+    if trial.outcome is :rejected(breach) { return (trial.hysteresis, breach) }
+  }
+
+  none
 }

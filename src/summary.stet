@@ -51,7 +51,7 @@ fn coverage(study: Study, traces: [Trace]) -> Text {
 
 pub fn text(study: Study, traces: [Trace]) -> Text {
   title = "{study.readout.name} ({study.readout.display.rounding.description})"
-  plain = study.tuning.trials[0].outcome
+  plain = study.plain()
   best = study.tuning.best else {
     :rejected(breach) = plain else panic("no trial passed")
     return line("{title}: NO SETTING PASSES")
@@ -69,11 +69,9 @@ pub fn text(study: Study, traces: [Trace]) -> Text {
   var summary = line("{title}: use hysteresis {with_unit(amount.text(best.hysteresis), study)}")
     + indented_table(rows, [:left, :right, :right, :right, :right])
     + coverage(study, traces)
-  for trial in study.tuning.trials {
-    :rejected(breach) = trial.outcome else continue
-    least = amount.text(trial.hysteresis)
+  if study.least_rejected() is some((hysteresis, breach)) {
+    least = amount.text(hysteresis)
     summary += line("  The least that fails is {least}: it {breach_text(breach, study, traces)}.")
-    break
   }
 
   summary

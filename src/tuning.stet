@@ -96,7 +96,7 @@ fn first_breach(display: Display, timeline: [Shown], sources: [Source]) -> Size?
   none
 }
 
-fn judge(display: Display, drives: [Drive], hysteresis: Distance) -> Outcome {
+pub fn judge(display: Display, drives: [Drive], hysteresis: Distance) -> Outcome {
   claim (result is :passed(_)) == every drive in drives {
     stays_within_limit(display, display.replay(drive, hysteresis), drive)
   }
