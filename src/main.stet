@@ -44,6 +44,8 @@ fn read_trace(file: cli.File, columns: [Text]) -> Trace {
 }
 
 fn save_csv(out: cli.File, options: Options, studies: [Study], traces: [Trace]) {
+  proved require every study in studies { study.is_of(traces) }
+
   {
     is_input = io.is_same_file(out.path(), options.rules.path())
       or options.traces.any(file => io.is_same_file(out.path(), file.path()))

@@ -1,5 +1,6 @@
 // One readout, tuned on all of the traces.
 import ./amount { Distance }
+import ./grid { Shown }
 import ./rules { Readout }
 import ./trace { Trace }
 import ./tuning { Breach, Drive, Outcome, Tuning }
@@ -63,4 +64,36 @@ pub fn Study.least_rejected(self) -> (Distance, Breach)? {
   }
 
   none
+}
+
+// Returns what the driver sees at each sample of one drive, or none if no setting passes.
+pub fn Study.timeline(self, drive: Size) -> List<Shown>? {
+  require drive < @drives.size
+
+  claim (result is none) == (@tuning.best is none)
+  claim if @tuning.best is some(best) {
+    result == @readout.display.replay(@drives[drive], best.hysteresis)
+  }
+
+  claim if result is some(timeline) {
+    every i, source in @drives[drive] {
+      @readout.display.may_show(timeline[i], source)
+        and @readout.display.is_within_limit(timeline[i], source)
+    }
+  }
+
+  best = try @tuning.best
+  @readout.display.replay(@drives[drive], best.hysteresis)
+}
+
+// Returns what plain rounding would show at each sample of one drive.
+pub fn Study.plain_timeline(self, drive: Size) -> List<Shown> {
+  require drive < @drives.size
+
+  claim result.size == @drives[drive].size
+  claim every i, source in @drives[drive] {
+    @readout.display.may_show(result[i], source) and @readout.display.is_closest(result[i], source)
+  }
+
+  @readout.display.replay(@drives[drive], 0)
 }
