@@ -61,12 +61,19 @@ fn save_csv(out: cli.File, options: Options, studies: [Study], traces: [Trace]) 
 
 // The summaries come first, since a timeline can be long.
 fn report(studies: [Study], traces: [Trace], lists_trials: Bool) -> Text {
+  proved require every study in studies { study.is_of(traces) }
+
   var sections = studies.map(study => summary.text(study, traces))
   if lists_trials {
     sections += studies.map(study => summary.trials_text(study, traces))
   }
 
-  sections += studies.flat_map(study => traces.filter_map(trace => timeline.text(study, trace)))
+  for study in studies {
+    for drive in 0..traces.size {
+      if timeline.text(study, traces, drive) is some(section) { sections.push(section) }
+    }
+  }
+
   sections.join("\n")
 }
 

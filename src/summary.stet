@@ -13,7 +13,17 @@ pub fn indented_table(rows: [List<Text>], alignments: [unicode.Align]) -> Text {
   unicode.format_table(rows, alignments).lines().map(row => "  {row}\n").join("")
 }
 
+// Whether `text` is exactly `value`, followed by the readout's unit if it has one.
+pub spec fn spells_with_unit(text: [u8], value: Int, study: Study) -> Bool {
+  suffix = if study.readout.unit.is_empty() { "" } else { " {study.readout.unit}" }
+  text.ends_with(suffix) and amount.spells(text[..text.size - suffix.size], value)
+}
+
 pub fn with_unit(number: Str, study: Study) -> Text {
+  claim every value: Int {
+    if amount.spells(number, value) { spells_with_unit(result, value, study) }
+  }
+
   if study.readout.unit.is_empty() { number } else { "{number} {study.readout.unit}" }
 }
 
