@@ -121,7 +121,10 @@ pub fn Grid.round_to_nearest(self, target: Target) -> Shown {
 }
 
 pub fn Grid.text(self, shown: Shown) -> Text {
-  claim if @has(shown) { amount.spells(result, shown) }
+  // Any other value would lose digits, and could then look as if it were on the grid.
+  proved require @has(shown)
+
+  claim amount.spells(result, shown)
 
   amount.text_in_steps(shown, @band_of(shown).step)
 }

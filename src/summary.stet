@@ -28,6 +28,18 @@ pub fn with_unit(number: Str, study: Study) -> Text {
 }
 
 fn breach_text(breach: Breach, study: Study, traces: [Trace]) -> Text {
+  // The value is permitted for that sample's source, and is too far from it.
+  proved require study.is_of(traces) and breach.drive < traces.size
+  proved require breach.sample < study.drives[breach.drive].size
+  proved require study.readout.display.may_show(
+    breach.shown,
+    study.drives[breach.drive][breach.sample],
+  )
+  proved require not study.readout.display.is_within_limit(
+    breach.shown,
+    study.drives[breach.drive][breach.sample],
+  )
+
   grid = study.readout.display.grid
   trace = traces[breach.drive]
   row = trace.rows[trace.series(study.readout.column).rows[breach.sample]]
@@ -59,12 +71,31 @@ fn coverage(study: Study, traces: [Trace]) -> Text {
   text
 }
 
+const advice = "use hysteresis "
+
+fn verdict(study: Study) -> Text {
+  claim result.starts_with(advice) == (study.tuning.best is not none)
+  claim if study.tuning.best is some(best) {
+    spells_with_unit(result.bytes[advice.size..], best.hysteresis, study)
+  }
+
+  best = study.tuning.best else return "NO SETTING PASSES"
+  advice + with_unit(amount.text(best.hysteresis), study)
+}
+
+fn headline(study: Study) -> Text {
+  line("{study.readout.name} ({study.readout.display.rounding.description}): {verdict(study)}")
+}
+
 pub fn text(study: Study, traces: [Trace]) -> Text {
-  title = "{study.readout.name} ({study.readout.display.rounding.description})"
+  proved require study.is_of(traces)
+
+  claim result.starts_with(headline(study))
+
   plain = study.plain()
   best = study.tuning.best else {
     :rejected(breach) = plain else panic("no trial passed")
-    return line("{title}: NO SETTING PASSES")
+    return headline(study)
       + coverage(study, traces)
       + line("  Even plain rounding {breach_text(breach, study, traces)}.")
       + line("  Use finer steps there, or a looser limit.")
@@ -76,7 +107,7 @@ pub fn text(study: Study, traces: [Trace]) -> Text {
     ["plain"] + score_cells(0, plain_score),
     ["steadiest"] + score_cells(best.hysteresis, best.score),
   ]
-  var summary = line("{title}: use hysteresis {with_unit(amount.text(best.hysteresis), study)}")
+  var summary = headline(study)
     + indented_table(rows, [:left, :right, :right, :right, :right])
     + coverage(study, traces)
   if study.least_rejected() is some((hysteresis, breach)) {
@@ -89,6 +120,8 @@ pub fn text(study: Study, traces: [Trace]) -> Text {
 
 // Lists every amount that was tried, to show what a little more or less would do.
 pub fn trials_text(study: Study, traces: [Trace]) -> Text {
+  proved require study.is_of(traces)
+
   var rows: List<List<Text>> = [score_headings]
   for trial in study.tuning.trials {
     is_best = study.tuning.best?.hysteresis == trial.hysteresis
