@@ -1,6 +1,8 @@
 // Small grids for generated tests, on which a search of every value is quick, and a slow model.
+import ./amount { Distance }
 import ./display { Display, Rounding }
 import ./grid { Band, Grid }
+import ./tuning { Breach, Choice, Outcome, Score, Trial }
 
 pub type Value = Int where -40 <= it <= 40
 pub type Hysteresis = Int where 0 <= it <= 12
@@ -59,4 +61,46 @@ fn prefers_higher(rounding: Rounding, low: Int, high: Int, source: Int, bias: In
       past_halfway > 0 or (past_halfway == 0 and high > 0)
     }
   }
+}
+
+fn model_outcome(display: Display, drives: [List<Value>], hysteresis: Int) -> Outcome {
+  var score = Score {}
+  for index, drive in drives {
+    shown = model_replay(display, drive, hysteresis)
+    for i, source in drive {
+      error = (shown[i] - source).abs()
+      if error > band_for(display.grid, source).max_error {
+        return :rejected(Breach { drive: index, sample: i, shown: shown[i] })
+      }
+
+      score.worst_error = max(score.worst_error, error)
+    }
+
+    var stops = copy shown
+    stops.dedup()
+    for i in 1..stops.size {
+      score.changes += 1
+      if i >= 2 and (stops[i] > stops[i - 1]) != (stops[i - 1] > stops[i - 2]) {
+        score.reversals += 1
+      }
+    }
+  }
+
+  :passed(score)
+}
+
+pub fn model_trials(display: Display, drives: [List<Value>], amounts: [Distance]) -> List<Trial> {
+  amounts.map(hysteresis => Trial {
+    hysteresis,
+    outcome: model_outcome(display, drives, hysteresis),
+  })
+}
+
+pub fn model_choice(trials: [Trial]) -> Choice? {
+  passing = trials.filter_map(trial => {
+    :passed(score) = trial.outcome else return none
+    Choice { hysteresis: trial.hysteresis, score }
+  })
+
+  passing.min_by(choice => (choice.score.reversals, choice.score.changes, choice.hysteresis))
 }

@@ -44,30 +44,6 @@ test "a larger amount can pass where a smaller one doesn't" {
   expect tune(display, [[10, 18, 12]], [3, 5]).best?.hysteresis == 5
 }
 
-// Returns none if the amount is rejected.
-fn model_score(display: Display, drives: [List<small.Value>], hysteresis: Int) -> Score? {
-  var score = Score {}
-  for drive in drives {
-    shown = small.model_replay(display, drive, hysteresis)
-    for i, source in drive {
-      error = (shown[i] - source).abs()
-      if error > small.band_for(display.grid, source).max_error { return none }
-      score.worst_error = max(score.worst_error, error)
-    }
-
-    var stops = copy shown
-    stops.dedup()
-    for i in 1..stops.size {
-      score.changes += 1
-      if i >= 2 and (stops[i] > stops[i - 1]) != (stops[i - 1] > stops[i - 2]) {
-        score.reversals += 1
-      }
-    }
-  }
-
-  score
-}
-
 test "tuning agrees with the slow model" (
   plan: small.GridPlan,
   rounding: Rounding,
@@ -80,15 +56,7 @@ test "tuning agrees with the slow model" (
   amounts: List<Distance> = [5, 0, 1, 2, 3, 8, 12]
   tuning = tune(display, drives.map(drive => drive.map(source => Source(source))), amounts)
 
-  passing = amounts.filter_map(hysteresis => {
-    Choice { hysteresis, score: try model_score(display, drives, hysteresis) }
-  })
-
-  expect tuning.trials.filter(trial => trial.outcome is :passed(_)) == passing.map(choice => Trial {
-    hysteresis: choice.hysteresis,
-    outcome: :passed(choice.score),
-  })
-
-  expect tuning.best
-    == passing.min_by(choice => (choice.score.reversals, choice.score.changes, choice.hysteresis))
+  trials = small.model_trials(display, drives, amounts)
+  expect tuning.trials == trials
+  expect tuning.best == small.model_choice(trials)
 }
