@@ -1,5 +1,6 @@
 // These tests run the real main on a simulated machine.
 import server/scenarios { CommandResult, check_all_or_nothing, read_file, run_command, write_file }
+import ./rehearsal { Rehearsal }
 
 const rules_file = `
   {"readouts": [{
@@ -187,5 +188,23 @@ test "whatever fails, the CSV is the old one or the new one" with scenarios {
   with_tool(() => {
     write_file("out.csv", "old\n")
     check_all_or_nothing("rules.json city.csv --csv out.csv")
+  })
+}
+
+test "the report and the CSV agree with the slow model" (plan: rehearsal.Plan) with scenarios {
+  expected = Rehearsal(plan)
+  with_tool(() => {
+    write_file("drawn.json", expected.rules_file())
+    var command = "--trials --csv out.csv drawn.json"
+    for (name, text) in expected.trace_files() {
+      write_file(name, text)
+      command += " {name}"
+    }
+
+    ran = run_command(command)
+    expect ran.stderr == ""
+    expect rehearsal.without_padding(ran.stdout) == expected.report()
+    expect read_file("out.csv") == expected.csv()
+    expect ran.exit_code == expected.exit_code()
   })
 }

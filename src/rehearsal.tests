@@ -1,0 +1,260 @@
+// A generated run of the whole command: its input files, and the slow model's output for them.
+//
+// The model counts in quarters of a unit. So steps have from no places to two, and floats can write
+// every number exactly, without the program's own formatting.
+import ./amount { Distance }
+import ./display { Display, Rounding }
+import ./grid { Band, Grid }
+import ./small { GridPlan, Value }
+import ./tuning { Breach, Choice, Score, Trial }
+
+// Sources drift a little at a time, so that they flicker and hysteresis has something to do.
+type Move = Int where -5 <= it <= 5
+
+pub data ReadoutPlan {
+  grid: GridPlan,
+  rounding: Rounding,
+  is_loose: Bool,  // Most drawn limits reject everything, so this adds room for a whole step.
+  listed: List<small.Hysteresis>,
+} where listed.size <= 5
+
+// A move of none is a blank cell.
+pub data TracePlan { start: Value, moves: List<(Move?, Move?)> } where moves.size <= 24
+
+pub data Plan { range: ReadoutPlan, speed: ReadoutPlan, first: TracePlan, rest: List<TracePlan> }
+  where rest.size <= 2
+
+data Sample { row: Int, source: Value }
+
+data ModelReadout {
+  name: Text,
+  unit: Text,
+  display: Display,
+  listed: List<small.Hysteresis>,
+  drives: List<List<Sample>>,
+  trials: List<Trial>,
+  best: Choice?,
+}
+
+pub type Rehearsal { readouts: List<ModelReadout>, row_counts: List<Int> }
+
+// A trace needs a sample of some readout, and a readout needs one in some trace. So range has one
+// in each trace's first row, and speed in the first trace's.
+pub fn Rehearsal.new(plan: Plan) -> Rehearsal {
+  traces = [plan.first] + plan.rest
+  var ranges = List<List<Sample>>(), speeds = List<List<Sample>>()
+  for index, trace in traces {
+    ranges.push(walk(trace.start, [some(Move(0))] + trace.moves.map(moves => moves.0)))
+    first: Move? = if index == 0 { 0 } else { none }
+    speeds.push(walk(-trace.start, [first] + trace.moves.map(moves => moves.1)))
+  }
+
+  Rehearsal {
+    readouts: [
+      model_readout("range", "km", plan.range, ranges),
+      model_readout("speed", "", plan.speed, speeds),
+    ],
+    row_counts: traces.map(trace => trace.moves.size + 1),
+  }
+}
+
+fn walk(start: Value, moves: [Move?]) -> List<Sample> {
+  var samples = List<Sample>(), source = start
+  for row, cell in moves {
+    move = cell else continue
+    source = (source + move).clamp(-40, 40)
+    samples.push(Sample { row, source })
+  }
+
+  samples
+}
+
+fn sources_of(samples: [Sample]) -> List<Value> { samples.map(sample => sample.source) }
+
+fn model_readout(name: Str, unit: Str, plan: ReadoutPlan, drives: [List<Sample>]) -> ModelReadout {
+  slack = if plan.is_loose { 7 } else { 0 }
+  bands = plan.grid.grid().bands.map(band => Band { ..band, max_error: band.max_error + slack })
+  display = Display { grid: Grid { bands }, rounding: plan.rounding }
+  amounts = List.filled_by(13, i => Distance(i)).filter(each => each == 0 or plan.listed.has(each))
+  trials = small.model_trials(display, drives.map(drive => sources_of(drive)), amounts)
+  ModelReadout {
+    name,
+    unit,
+    display,
+    listed: plan.listed,
+    drives,
+    trials,
+    best: small.model_choice(trials),
+  }
+}
+
+fn number(quarters: Int) -> Text { "{F64(quarters) / 4}" }
+
+fn ModelReadout.digits(self, shown: Int) -> Text {
+  step = small.band_for(@display.grid, shown).step
+  (F64(shown) / 4).to_fixed(if step % 4 == 0 { 0 } else if step % 2 == 0 { 1 } else { 2 })
+}
+
+fn ModelReadout.replay(self, drive: Size, hysteresis: Int) -> List<Int> {
+  small.model_replay(@display, sources_of(@drives[drive]), hysteresis)
+}
+
+fn trace_name(drive: Size) -> Text { "drive{drive}.csv" }
+
+// A time differs from its row's index and line number, and between traces.
+fn time_at(drive: Size, row: Int) -> Int { 1000 * drive + 10 * row + 5 }
+
+fn ModelReadout.rules(self) -> Text {
+  steps = @display.grid.bands.map(band => {
+    "\{\"from\": {number(band.from)}, \"step\": {number(band.step)},"
+      + " \"max_error\": {number(band.max_error)}}"
+  })
+
+  "\{\"name\": \"{@name}\", \"unit\": \"{@unit}\", \"rounding\": \"{@display.rounding.name}\","
+    + " \"steps\": [{steps.join(", ")}],"
+    + " \"hysteresis\": [{@listed.map(each => number(each)).join(", ")}]}"
+}
+
+pub fn Rehearsal.rules_file(self) -> Text {
+  "\{\"readouts\": [{@readouts.map(readout => readout.rules()).join(", ")}]}"
+}
+
+// Returns each trace's name and text. Its columns aren't in the order of the readouts.
+pub fn Rehearsal.trace_files(self) -> List<(Text, Text)> {
+  List.filled_by(@row_counts.size, drive => {
+    var text = "speed,time,range\n"
+    for row in 0..@row_counts[drive] {
+      cells = @readouts.map(readout => {
+        sample = readout.drives[drive].first_where(each => each.row == row) else return ""
+        number(sample.source)
+      })
+
+      text += "{cells[1]},{time_at(drive, row)},{cells[0]}\n"
+    }
+
+    (trace_name(drive), text)
+  })
+}
+
+pub fn Rehearsal.exit_code(self) -> u8 {
+  if @readouts.any(readout => readout.best is none) { 1 } else { 0 }
+}
+
+pub fn Rehearsal.csv(self) -> Text {
+  var text = "readout,trace,time,source,plain,shown\n"
+  for readout in @readouts {
+    for drive, samples in readout.drives {
+      plain = readout.replay(drive, 0)
+      tuned = readout.best.map(best => readout.replay(drive, best.hysteresis))
+      for i, sample in samples {
+        shown = if tuned is some(timeline) { readout.digits(timeline[i]) } else { "" }
+        text += "{readout.name},{trace_name(drive)},{time_at(drive, sample.row)},"
+          + "{number(sample.source)},{readout.digits(plain[i])},{shown}\n"
+      }
+    }
+  }
+
+  text
+}
+
+fn ModelReadout.breach_text(self, breach: Breach) -> Text {
+  sample = @drives[breach.drive][breach.sample]
+  error = (breach.shown - sample.source).abs()
+  limit = small.band_for(@display.grid, sample.source).max_error
+  "shows {@digits(breach.shown)} for {number(sample.source)}"
+    + " at {trace_name(breach.drive)}:{sample.row + 2} (error {number(error)}, limit {number(limit)})"
+}
+
+fn score_text(hysteresis: Int, score: Score) -> Text {
+  "{number(hysteresis)} {score.reversals} {score.changes} {number(score.worst_error)}"
+}
+
+fn ModelReadout.coverage(self) -> Text {
+  tried = @trials.size.with_noun("amount", "amounts")
+  samples = @drives.sum(drive => drive.size).with_noun("sample", "samples")
+  passed = @trials.count(trial => trial.outcome is :passed(_))
+  var text = "Tried {tried} on {samples}, and {passed} passed.\n"
+  for drive, each in @drives {
+    if each.is_empty() {
+      text += "{trace_name(drive)} has no samples for this readout.\n"
+    }
+  }
+
+  text
+}
+
+fn ModelReadout.summary(self) -> Text {
+  title = "{@name} ({@display.rounding.description})"
+  plain = match @trials[0].outcome {
+    :passed(score) => score
+    :rejected(breach) => {
+      return "{title}: NO SETTING PASSES\n{@coverage()}"
+        + "Even plain rounding {@breach_text(breach)}.\nUse finer steps there, or a looser limit.\n"
+    }
+  }
+
+  best = @best else panic("plain rounding passed")
+  failures = @trials.filter_map(trial => {
+    :rejected(breach) = trial.outcome else return none
+    "The least that fails is {number(trial.hysteresis)}: it {@breach_text(breach)}.\n"
+  })
+
+  "{title}: use hysteresis {number(best.hysteresis)} {@unit}\n"
+    + "hysteresis reversals changes worst error\n"
+    + "plain {score_text(0, plain)}\n"
+    + "steadiest {score_text(best.hysteresis, best.score)}\n"
+    + @coverage()
+    + failures.first_items(1).join("")
+}
+
+fn ModelReadout.trials_text(self) -> Text {
+  var text = "Trials of {@name}\nhysteresis reversals changes worst error\n"
+  for trial in @trials {
+    mark = if @best?.hysteresis == trial.hysteresis { "steadiest" } else { "" }
+    text += match trial.outcome {
+      :passed(score) => "{score_text(trial.hysteresis, score)} {mark}\n"
+      :rejected(breach) => "{number(trial.hysteresis)} - - - rejected: {@breach_text(breach)}\n"
+    }
+  }
+
+  text
+}
+
+fn ModelReadout.timeline(self, drive: Size) -> Text? {
+  best = try @best
+  if @drives[drive].is_empty() { return none }
+
+  shown = @replay(drive, best.hysteresis)
+  plain = @replay(drive, 0)
+  var text = "Timeline of {@name} in {trace_name(drive)}\ntime source driver sees\n", start = 0
+  for hold in shown.chunks_by(value => value) {
+    sample = @drives[drive][start]
+    plain_changes = plain[start..start + hold.size].chunks_by(value => value).size - 1
+    text += "{time_at(drive, sample.row)} {number(sample.source)} {@digits(hold[0])} {@unit}"
+    if plain_changes > 0 {
+      text += " holds through {plain_changes.with_noun("plain change", "plain changes")}"
+    }
+
+    text += "\n"
+    start += hold.size
+  }
+
+  text
+}
+
+// Returns the report with `--trials`, without the spaces that line it up.
+pub fn Rehearsal.report(self) -> Text {
+  var sections = @readouts.map(readout => readout.summary())
+  sections += @readouts.map(readout => readout.trials_text())
+  for readout in @readouts {
+    for drive in 0..readout.drives.size {
+      if readout.timeline(drive) is some(section) { sections.push(section) }
+    }
+  }
+
+  without_padding(sections.join("\n"))
+}
+
+pub fn without_padding(report: Str) -> Text {
+  report.lines().map(line => line.words().list().join(" ")).join("\n")
+}
