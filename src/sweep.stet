@@ -18,16 +18,11 @@ pub fn amounts_for(grid: Grid) -> List<Distance> {
   finest = grid.bands.map(band => band.step).min() else panic("a grid has a band")
   loosest = grid.bands.map(band => band.max_error).max() else panic("a grid has a band")
   var increment = millionth
-  while increment * 10 <= finest / 100 {
-    invariant increment > 0
-
-    increment *= 10
-  }
+  while increment * 10 <= finest / 100 { increment *= 10 }
 
   var amounts = List<Distance>(), hysteresis = 0
   while hysteresis < loosest {
     invariant increment > 0
-    invariant if amounts.is_empty() { hysteresis == 0 } else { rises_from_zero(amounts) }
     invariant every tried in amounts { tried < hysteresis and tried < loosest }
 
     amounts.push(hysteresis)

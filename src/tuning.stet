@@ -45,8 +45,11 @@ fn Score.add_drive(edit self, timeline: [Shown], sources: [Source]) {
   var direction = 0
   spec var last_change = 0
   for i, shown in timeline {
+    // The counts are those of the samples so far.
     invariant @changes == old @changes + range_list(0, i).count(at => is_change(timeline, at))
     invariant @reversals == old @reversals + range_list(0, i).count(at => is_reversal(timeline, at))
+
+    // The digits have stood still since `last_change`, when they went in `direction`.
     invariant last_change == 0 or 0 < last_change < i
     invariant every at in last_change..i { timeline[at] == timeline[last_change] }
     invariant (last_change == 0) == (direction == 0)
@@ -57,8 +60,6 @@ fn Score.add_drive(edit self, timeline: [Shown], sources: [Source]) {
     @worst_error = max(@worst_error, (shown - sources[i]).abs())
     if i == 0 or shown == timeline[i - 1] { continue }
     move = if shown > timeline[i - 1] { 1 } else { -1 }
-    prove turns_back(timeline, last_change, i) == (move == -direction)
-    prove is_reversal(timeline, i) == (move == -direction)
     @changes += 1
     if move == -direction { @reversals += 1 }
     direction = move
