@@ -26,6 +26,7 @@ pub spec fn Display.is_closest(self, shown: Int, source: Int) -> Bool {
 
 fn Display.round(self, target: Target) -> Shown {
   claim @may_show(result, target) and @is_closest(result, target)
+  claim if @rounding is :nearest { result == @grid.round_to_nearest(target) }
 
   match @rounding {
     :never_overstate => @grid.round_down(target)

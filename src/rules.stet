@@ -35,7 +35,11 @@ data ReadoutEntry {
   hysteresis: List<Number>?,
 }
 
-fn distance(number: Number) -> Distance { number.units * millionth }
+fn distance(number: Number) -> Distance {
+  claim result * 1_000_000 == number.units * amount.one
+
+  number.units * millionth
+}
 
 // Whether a band has the numbers that were written. A step's own limit replaces the readout's.
 spec fn is_as_written(band: Band, entry: StepEntry, readout_limit: Number?) -> Bool {

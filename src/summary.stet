@@ -84,6 +84,8 @@ fn verdict(study: Study) -> Text {
 }
 
 fn headline(study: Study) -> Text {
+  claim any line(words) returned escaped { words.ends_with(verdict(study)) and result == escaped }
+
   line("{study.readout.name} ({study.readout.display.rounding.description}): {verdict(study)}")
 }
 

@@ -48,6 +48,10 @@ pub fn text(study: Study, traces: [Trace], drive: Size) -> Text? {
 
   claim (result is none) == (study.tuning.best is none or study.drives[drive].is_empty())
 
+  claim if result is some(section) {
+    any summary.indented_table(_, _) returned table { section.ends_with(table) }
+  }
+
   // Below its headings, the table has a row for the first sample and for each change, in order.
   claim before summary.indented_table(table, _) {
     study.timeline(drive) is some(shown)

@@ -18,7 +18,15 @@ pub data Invalid { message: Text }
 fn invalid_at(line: Size, problem: Str) -> Invalid { Invalid { message: "line {line}: {problem}" } }
 
 // Returns an empty series if the trace doesn't have that column.
-pub fn Trace.series(self, column: Str) -> Series { @columns.get(column) else Series {} }
+pub fn Trace.series(self, column: Str) -> Series {
+  claim every name, series in @columns {
+    if name == column { result == series }
+  }
+
+  claim @columns.has(column) or result.sources.is_empty()
+
+  @columns.get(column) else Series {}
+}
 
 fn read_rows(edit trace: Trace, edit reader: csv.Reader) {
   var previous: Unbounded? = none
