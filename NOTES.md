@@ -30,6 +30,6 @@
 - A cell that isn't a number, such as NaN, stops the run. Columns that no readout uses aren't checked.
 - A trace may lack some readouts, and the summary says so. A trace with no samples for any readout, or
   a readout with none in any trace, stops the run.
-- An unknown field in the rules, or two readouts with one name, stops the run.
+- An unknown or repeated field in the rules, or two readouts with one name, stops the run.
 - A readout with no passing setting has no printed timeline, and its `shown` column in the CSV is blank.
 - `--csv` replaces its file whole or not at all, and refuses to overwrite an input.

@@ -68,15 +68,43 @@ both rises and falls, such as a recharge.
 
 ## What's proved, and what's tested
 
-Proved, for any rules and samples once they've been read:
-- In a replay, a readout that never overstates is never above its source, one that never understates is
-  never below it, and every value is on the step grid for its size.
-- An amount is rejected exactly when its replay breaks the error limit on some sample.
-- If any amount that's tried passes, a passing one is recommended, and none that passes has a steadier score.
-- If a sample changes the digits, another can change them back only if the source has come back by
-  more than the hysteresis.
-- With no hysteresis, each value is the closest one permitted.
+These are proved for any rules and samples, once they've been read as numbers. `stet prove --list-claims`
+has the exact statements.
 
-Only tested: the exact moment at which the digits change and the counts in a score (both against a slow
-model), reading the rules and traces, the default amounts, and printing the report and the CSV. A script
-also checks the CSV of a 100,000-row drive for direction, grid and error limit.
+The display
+- A readout that never overstates is never above its source, one that never understates is never below
+  it, and every value is on the step grid for its size.
+- Wherever the digits turn back in a drive, the source has moved that way by more than the hysteresis
+  since their last change.
+- The digits don't stick: each value is between the plain roundings of the source less and plus the
+  hysteresis. With no hysteresis, it's the closest value permitted, and a tie goes away from zero.
+
+The tuning
+- A readout has the rounding, steps and limits of its entry in the rules, and is tuned with those on the
+  samples in its own column. The amounts rise from 0, and if they're listed, they are just those and 0.
+- An amount is rejected exactly when its replay breaks the error limit on some sample. The sample that's
+  kept as the reason is the first such one, and the amount picked as the least that fails is the least.
+- A passing amount's reversals, changes and worst error are the true ones for its replays.
+- If any amount that's tried passes, a passing one is recommended, and none that passes is steadier.
+  Nothing is recommended exactly when plain rounding fails.
+
+The output
+- The amount after "use hysteresis" is exactly the recommended one.
+- A timeline has a row for the first sample and for each change, and no others. A drive in the CSV has
+  a row for every sample. Each row has its sample's time and source, and the value from the replay with
+  the recommended hysteresis, so that value keeps to the direction, the grid and the error limit.
+- The digits in those rows spell their values exactly, with nothing rounded or cut off.
+
+The proofs start after the JSON and CSV are parsed and each number is read. They stop at the text that's
+handed to the libraries that escape a line, lay out a table and write a CSV row. They cover runs that
+finish, and don't rule out a crash, such as from running out of memory.
+
+Only tested:
+- Against a slow model, on generated rules and traces run through the whole command: the exact sample at
+  which the digits change, that each cell of a trace becomes the right sample, that every readout and
+  trace is reported, the rest of the summary's text, `--trials`, the counts of plain changes, how many
+  places are written, and the exit codes 0 and 1.
+- On generated numbers: that a source with more than nine places compares with the rules as it was written.
+- By examples: refusing bad input, which amounts the default sweep has, and the tables' alignment.
+- Under simulated crashes and disk failures: that `--csv` replaces its file whole or not at all.
+- By a script: the direction, grid and error limit in the CSV of a 100,000-row drive.
