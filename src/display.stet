@@ -110,6 +110,10 @@ pub fn Display.breaks_limit(self, shown: Shown, source: Source) -> Bool {
   (shown - source).abs() > @grid.band_of(source).max_error
 }
 
+proof fn rounding_keeps_order(display: Display, low: Target, high: Target) {
+  claim if low <= high { display.round(low) <= display.round(high) }
+}
+
 // If one sample moves the digits and a later one moves them back, the source has come back by more
 // than the hysteresis.
 pub proof fn noise_cannot_undo_a_change(
@@ -129,6 +133,17 @@ pub proof fn noise_cannot_undo_a_change(
   claim if before > changed and display.next(changed, second, hysteresis) > changed {
     second > first + hysteresis
   }
+
+  // Each move rounds a target that trails the source, and the two delays add up to the hysteresis
+  // or more.
+  spec rise_delay = if display.rounding is :never_understate { 0 } else { hysteresis }
+  spec fall_delay = if display.rounding is :never_overstate { 0 } else { hysteresis }
+
+  // To fall after a rise, the second target has to be below the first.
+  rounding_keeps_order(display, first - rise_delay, second + fall_delay)
+
+  // To rise after a fall, it has to be above.
+  rounding_keeps_order(display, second - rise_delay, first + fall_delay)
 }
 
 // Wherever the digits turn back in a drive, the source has moved that way by more than the
