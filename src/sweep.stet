@@ -23,6 +23,8 @@ pub fn amounts_for(grid: Grid) -> List<Distance> {
   var amounts = List<Distance>(), hysteresis = 0
   while hysteresis < loosest {
     invariant increment > 0
+
+    // Whichever amount comes next is larger than all of those so far.
     invariant every tried in amounts { tried < hysteresis and tried < loosest }
 
     amounts.push(hysteresis)
