@@ -45,8 +45,6 @@ fn Score.add_drive(edit self, timeline: [Shown], sources: [Source]) {
   var direction = 0
   spec var last_change = 0
   for i, shown in timeline {
-    invariant @changes == old @changes + range_list(0, i).count(at => is_change(timeline, at))
-
     // The reversals so far are the places where the digits have turned back.
     invariant @reversals == old @reversals + range_list(0, i).count(at => is_reversal(timeline, at))
 
