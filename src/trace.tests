@@ -36,3 +36,14 @@ test "a trace that would check nothing is refused" {
 }
 
 test "no text makes it panic" (rows: Text) { _ = refusal("time,range\n{rows}") }
+
+test "columns that no readout uses may share a name" {
+  trace = parse("a.csv", "time,range,status,speed,status\n0,99,ok,30,ok\n", ["range", "speed"])
+  expect trace.series("range").sources == [99 * one]
+  expect trace.series("speed").sources == [30 * one]
+}
+
+test "a row that has only a note is skipped" {
+  trace = parse("a.csv", "time,range,note\n0,99,\n,,end of drive\n", ["range"])
+  expect trace.series("range").sources == [99 * one]
+}
