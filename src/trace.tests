@@ -47,3 +47,42 @@ test "a row that has only a note is skipped" {
   trace = parse("a.csv", "time,range,note\n0,99,\n,,end of drive\n", ["range"])
   expect trace.series("range").sources == [99 * one]
 }
+
+// Headings are drawn from a few, so that they repeat and resemble the ones that are wanted.
+const unused_headings: List<Text> = ["note", " note ", "", " ", "Time", "range 2", "a,\"b\"\n"]
+
+data UnusedColumn { position: u8, heading: u8, cells: List<Text> }
+
+fn UnusedColumn.insert_into(self, edit rows: List<List<Text>>) {
+  at = Int(@position) % (rows[0].size + 1)
+  rows[0].insert(at, unused_headings[Int(@heading) % unused_headings.size])
+  for index in 1..rows.size { rows[index].insert(at, @cells.get(index - 1) else "") }
+}
+
+// A value of none is a row with no time and no sample.
+test "each sample is read with its time, whatever other columns there are" (
+  first: i8,
+  rest: List<i8?>,
+  unused: List<UnusedColumn>,
+) {
+  var rows: List<List<Text>> = [["time", "range"]], expected = List<(Text, Int)>()
+  for time, cell in [some(first)] + rest {
+    if cell is some(value) {
+      rows.push(["{time}", "{value}"])
+      expected.push(("{time}", value * one))
+    } else {
+      rows.push(["", ""])
+    }
+  }
+
+  for column in unused { column.insert_into(edit rows) }
+  var writer = csv.Writer.for_programs(',')
+  for row in rows { writer.write_row(row) }
+
+  trace = parse("a.csv", writer.take_text(), ["range"])
+  series = trace.series("range")
+  expect series.sources.size == expected.size
+  for i, source in series.sources {
+    expect (trace.rows[series.rows[i]].time, Int(source)) == expected[i]
+  }
+}
