@@ -27,7 +27,9 @@
 - A displayed value is written with as many places as its step has.
 - A source with more than nine places is compared exactly, but it and its error are printed to nine.
 - Times are numbers. They may repeat but not go backward, and they only label the timeline.
-- A cell that isn't a number, such as NaN, stops the run. Columns that no readout uses aren't checked.
+- A cell that isn't a number, such as NaN, stops the run. So does a repeated heading for the time or a source.
+- Columns that no readout uses may have any headings and cells, and a row with no time and no sample is
+  skipped. But the whole file has to be valid CSV in UTF-8, with as many cells in each row as in the header.
 - A trace may lack some readouts, and the summary says so. A trace with no samples for any readout, or
   a readout with none in any trace, stops the run.
 - An unknown or repeated field in the rules, or two readouts with one name, stops the run.

@@ -94,9 +94,11 @@ test "exits with 1 if a readout can't pass, and still tunes the others" with sce
 test "bad input is named, and nothing is reported" with scenarios {
   with_tool(() => {
     write_file("bad.csv", "time,range\n0,full\n")
+    write_file("latin1.csv", concat(["time,range,", [0xb0], "C\n0,99,3\n"]))
     write_file("empty.json", `{"readouts": []}`)
     expect run_command("rules.json city.csv bad.csv")
       == refused(`bad.csv: line 2: range: "full" isn't a number`)
+    expect run_command("rules.json latin1.csv") == refused("latin1.csv: it isn't UTF-8 text")
     expect run_command("empty.json city.csv") == refused("empty.json: there are no readouts")
     expect run_command("rules.json none") == refused("none: no such file or folder")
     expect run_command("none city.csv") == refused("none: no such file or folder")

@@ -17,7 +17,7 @@ pub data Invalid { message: Text }
 
 fn invalid_at(line: Size, problem: Str) -> Invalid { Invalid { message: "line {line}: {problem}" } }
 
-// Returns an empty series if the trace doesn't have that column.
+// Returns an empty series if the trace has no samples in that column.
 pub fn Trace.series(self, column: Str) -> Series {
   claim every name, series in @columns {
     if name == column { result == series }
@@ -28,26 +28,56 @@ pub fn Trace.series(self, column: Str) -> Series {
   @columns.get(column) else Series {}
 }
 
-fn read_rows(edit trace: Trace, edit reader: csv.Reader) {
+// Where the time and each source are, in a row of `width` cells.
+data Layout { width: Size, time: Size, sources: Map<Text, Size> }
+
+// Reads the header. A heading may be repeated, unless that leaves it unclear which column to read.
+fn read_layout(edit reader: csv.Reader, wanted: [Text]) -> Layout {
+  headings: List<Text> = if reader.next() { reader.row } else { [] }
+  var positions = Map<Text, Size>()
+  for position, heading in headings {
+    name = heading.trim()
+    if name != time_column and not wanted.has(name) { continue }
+    if positions.has(name) {
+      fail invalid_at(reader.line, "two columns are named \"{name}\"")
+    }
+
+    positions[name] = position
+  }
+
+  time = positions.swap_remove(time_column)
+    else fail Invalid { message: "there's no column named \"{time_column}\"" }
+  Layout { width: headings.size, time, sources: positions }
+}
+
+fn read_rows(edit trace: Trace, edit reader: csv.Reader, layout: Layout) {
   var previous: Unbounded? = none
   while reader.next() {
-    // Spreadsheets often end a file with rows of nothing but commas.
-    if reader.row.all(cell => cell.is_blank()) { continue }
+    // With a cell more or less, as from a decimal comma, the rest would be in the wrong columns.
+    if reader.row.size != layout.width {
+      fail invalid_at(reader.line, "{csv.ErrorKind.wrong_cell_count.message()}")
+    }
 
-    written = (reader.get(time_column) else panic("parse found this column")).trim()
+    // Spreadsheets often end a file with rows of nothing but commas, or with a note.
+    written = reader.row[layout.time].trim()
+    if written.is_empty() and layout.sources.all((_, position) => reader.row[position].is_blank()) {
+      continue
+    }
+
     time = Unbounded.read(written) else fail invalid_at(reader.line, "the time isn't a number")
     if previous is some(before) and time.compare(before) < 0 {
       fail invalid_at(reader.line, "the time goes backward")
     }
 
     previous = time
-    for column, edit series in trace.columns {
-      cell = (reader.get(column) else panic("parse found this column")).trim()
+    for column, position in layout.sources {
+      cell = reader.row[position].trim()
       if cell.is_empty() { continue }
       source = amount.read_source(cell) catch problem {
         fail invalid_at(reader.line, "{column}: \"{cell}\" {problem.message}")
       }
 
+      edit series = trace.columns.get_or_insert(column, Series {})
       series.sources.push(source)
       series.rows.push(trace.rows.size)
     }
@@ -60,22 +90,15 @@ fn read_rows(edit trace: Trace, edit reader: csv.Reader) {
 pub fn parse(name: Str, text: Str, wanted: [Text]) -> Trace {
   var trace = Trace { name, rows: [], columns: Map() }
   {
-    var reader = csv.named_reader(text, ',')
-    reader.rename_columns(heading => heading.trim())
-    if not reader.names.has(time_column) {
-      fail Invalid { message: "there's no column named \"{time_column}\"" }
-    }
-
-    for column in wanted {
-      if reader.names.has(column) { trace.columns[column] = Series {} }
-    }
-
-    read_rows(edit trace, edit reader)
+    // `named_reader` would refuse any repeated heading.
+    var reader = csv.reader(text, ',')
+    layout = read_layout(edit reader, wanted)
+    read_rows(edit trace, edit reader, layout)
   } catch csv.ParseError(e) {
     fail invalid_at(e.line, "{e.kind.message()}")
   }
 
-  if trace.columns.all((_, series) => series.sources.is_empty()) {
+  if trace.columns.is_empty() {
     fail Invalid { message: "there are no samples for any readout" }
   }
 

@@ -29,6 +29,13 @@ test "a bad sample is refused, and not skipped" {
   expect refusal("time,range,range \n0,1,2\n").starts_with("line 1: ")
 }
 
+test "a trace is refused if it's unclear which cell to read" {
+  expect refusal("time,range,note,range\n0,1,,2\n") == `line 1: two columns are named "range"`
+  expect refusal("\ntime,range, time\n0,1,0\n") == `line 2: two columns are named "time"`
+  expect refusal(each("time,note,range\n0,1\n", "time,range,note\n0,99,5,\n"))
+    == "line 2: a row has a different number of cells than the header"
+}
+
 test "a trace that would check nothing is refused" {
   expect refusal(each("", "range\n1\n")) == `there's no column named "time"`
   expect refusal(each("time,range\n", "time,range\n0,\n", "time,rnage\n0,1\n"))
