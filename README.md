@@ -76,8 +76,9 @@ The display
   it, and every value is on the step grid for its size.
 - Wherever the digits turn back in a drive, the source has moved that way by more than the hysteresis
   since their last change.
-- The digits don't stick: each value is between the plain roundings of the source less and plus the
-  hysteresis. With no hysteresis, it's the closest value permitted, and a tie goes away from zero.
+- The digits lag by no more than the hysteresis: each value is between the plain roundings of the source
+  less and plus that amount. They can stay that far behind for as long as the source rests.
+- With no hysteresis, each value is the closest one permitted, and a tie goes away from zero.
 
 The tuning
 - A readout has the rounding, steps and limits of its entry in the rules, and is tuned with those on the
@@ -85,19 +86,20 @@ The tuning
 - An amount is rejected exactly when its replay breaks the error limit on some sample. The sample that's
   kept as the reason is the first such one, and the amount picked as the least that fails is the least.
 - A passing amount's reversals, changes and worst error are the true ones for its replays.
-- If any amount that's tried passes, a passing one is recommended, and none that passes is steadier.
-  Nothing is recommended exactly when plain rounding fails.
+- Of the amounts that are tried and pass, the steadiest is recommended. One that isn't tried may be
+  steadier. If plain rounding fails, so does every amount, and nothing is recommended.
 
 The output
 - The amount after "use hysteresis" is exactly the recommended one.
 - A timeline has a row for the first sample and for each change, and no others. A drive in the CSV has
   a row for every sample. Each row has its sample's time and source, and the value from the replay with
   the recommended hysteresis, so that value keeps to the direction, the grid and the error limit.
-- The digits in those rows spell their values exactly, with nothing rounded or cut off.
+- In those rows, what the driver sees is written exactly, and so is a source of up to nine places. A
+  longer source is written to nine, and its last digit may be one out: 99.30000000000001 is 99.300000001.
 
-The proofs start after the JSON and CSV are parsed and each number is read. They stop at the text that's
-handed to the libraries that escape a line, lay out a table and write a CSV row. They cover runs that
-finish, and don't rule out a crash, such as from running out of memory.
+The proofs start after the JSON and CSV are parsed and each number is read. They stop at the text of each
+line and cell, before it's escaped, laid out and written. They cover runs that finish, and don't rule out
+a crash, such as from running out of memory.
 
 Only tested:
 - Against a slow model, on generated rules and traces run through the whole command: the exact sample at
@@ -105,6 +107,7 @@ Only tested:
   trace is reported, the rest of the summary's text, `--trials`, the counts of plain changes, how many
   places are written, and the exit codes 0 and 1.
 - On generated numbers: that a source with more than nine places compares with the rules as it was written.
+- On generated traces: that columns that no readout uses make no difference to the samples.
 - By examples: refusing bad input, which amounts the default sweep has, and the tables' alignment.
 - Under simulated crashes and disk failures: that `--csv` replaces its file whole or not at all.
 - By a script: the direction, grid and error limit in the CSV of a 100,000-row drive.
