@@ -1,30 +1,16 @@
 # Notes
 
 ## Open questions about the spec
-- **Is "never overstating" a mark beside the rounding direction, or one of the directions?** Here it
-  is one of them, and the direction binds the hysteresis too. So a readout can't round down and yet
-  linger above a falling source.
 - **What is "steadiest"?** Here it is the fewest reversals (a change in the opposite direction to the
   change before it, as in 99, 100, 99), then the fewest changes, then the least hysteresis. So a drive
   with no flicker can still get hysteresis: 1, 2, 3, 4, 5 in steps of 1, never overstated and with a
   limit of 3, gets 2.1 and ends on 2. Leaving out "fewest changes" would give 0.
-- **Should hysteresis grow with the step?** Here each readout gets one amount, in its own unit, since
-  a sensor's noise doesn't grow when the display gets coarser.
 - **Should a source of exactly 0 always show 0?** Here it gets no special treatment, so a speed that
   never understates can rest at 1 in a parked car, if the error limit allows that.
-- **Should the advice be safe beyond the supplied samples?** Here it isn't. With those same rules, 99, 102,
-  99 gets 2.1, which would show 99 for 102.05. The report could warn of an amount that can break the limit.
-- **Should the default amounts be finer?** Here a steadier one can lie between them. In steps of 10, never
-  overstated and with a limit of 10.05, the drive 99.98, 100.02, 99.98, 100.02, 99.98, 100.06 gets 0 and
-  flickers, because 0.1 is tried next and fails. Listing 0.03 stops the flicker.
 - **Should a trace that lacks a readout's column stop the run?** Here it's one line in the summary, and the
   exit code can still be 0. So a drive headed `Range` for `range` doesn't count against that limit.
 - **Should `--csv` replace a file that it didn't write?** Here it replaces any that isn't an input. So
   `rules.json --csv *.csv` overwrites the first recorded drive, and tunes on the rest.
-- **Should traces in other encodings be read?** Here one that isn't UTF-8 is refused, even if that's just
-  a `°C` from Windows in an unused heading. A wrong guess at the encoding could miss a source's heading.
-- **Should a source be printed as it was written?** Here one with more than nine places isn't, so
-  0.30000000000000004 is printed as 0.300000001. Printing it in full would mean keeping each cell's text.
 
 ## Rules that must always hold
 1. A readout marked as never overstating is never above its source value, and one marked as never
@@ -38,6 +24,7 @@
 ## Other rules
 - A value's size is its distance from zero, so the grid below zero mirrors the one above. Overstating
   is by value: -4 overstates -4.5.
+- A readout has one amount of hysteresis, in its own unit, however coarse its steps get.
 - An error of exactly the limit passes. A tie in `nearest` goes away from zero.
 - A displayed value is written with as many places as its step has.
 - A source with more than nine places is compared exactly, but it and its error are printed to nine,
