@@ -186,6 +186,18 @@ test "--csv never overwrites an input" with scenarios {
   })
 }
 
+fn not_an_export(name: Str) -> CommandResult {
+  refused("{name}: --csv replaces only its own exports, so remove this file or choose another name")
+}
+
+test "--csv leaves a drive alone if the output's name was forgotten" with scenarios {
+  with_tool(() => {
+    write_file("hill.csv", "time,range\n0,50.5\n1,49.5\n")
+    expect run_command("rules.json --csv city.csv hill.csv") == not_an_export("city.csv")
+    expect read_file("city.csv") == city
+  })
+}
+
 test "whatever fails, the CSV is the old one or the new one" with scenarios {
   with_tool(() => {
     write_file("out.csv", "old\n")
