@@ -11,6 +11,24 @@ import ./summary
 import ./timeline
 import ./trace { Trace }
 
+// The export is the only file that's written, and it destroys nothing but an earlier export.
+claim never uses files except [files.read, io.save_or_print]
+claim before io.save_or_print(_, _) { io.save_or_print never called }
+
+claim before io.save_or_print(out, _) {
+  out is some(path)
+    and (is_standard_stream(path.display()) or any io.stat(looked_at) returned found {
+      looked_at == path
+        and if found is some(file) and file.kind is :file and file.size != 0 {
+          every contents: List<u8> {
+            if io.holds(path.display(), contents) {
+              contents.starts_with("readout,trace,time,source,plain,shown\n")
+            }
+          }
+        }
+    })
+}
+
 // Finds the hysteresis that keeps each dashboard readout steadiest within its error limit.
 data Options {
   rules: cli.File,  // a JSON file of the readouts' steps, rounding and error limits
@@ -41,6 +59,11 @@ fn read_trace(file: cli.File, columns: [Text]) -> Trace {
       trace.Invalid(invalid) => "{file}: {invalid.message}"
     })
   }
+}
+
+// These are printed to, and not replaced, even if the shell has pointed them at a file.
+fn is_standard_stream(name: Str) -> Bool {
+  name is "/dev/stdout" | "/dev/fd/1" | "/dev/stderr" | "/dev/fd/2"
 }
 
 fn save_csv(out: cli.File, options: Options, studies: [Study], traces: [Trace]) {

@@ -1,5 +1,8 @@
 // These tests run the real main on a simulated machine.
-import server/scenarios { CommandResult, check_all_or_nothing, read_file, run_command, write_file }
+import file_details
+import server/scenarios {
+  CommandResult, check_all_or_nothing, read_file, read_file_bytes, run_command, write_file,
+}
 import ./rehearsal { Rehearsal }
 
 const rules_file = `
@@ -195,6 +198,48 @@ test "--csv leaves a drive alone if the output's name was forgotten" with scenar
     write_file("hill.csv", "time,range\n0,50.5\n1,49.5\n")
     expect run_command("rules.json --csv city.csv hill.csv") == not_an_export("city.csv")
     expect read_file("city.csv") == city
+  })
+}
+
+// Pieces of an export, and of files that could be mistaken for one.
+table Piece    | text: Str {
+  headings     | "readout,trace,time,source,plain"
+  last_heading | ",shown"
+  export_line  | "readout,trace,time,source,plain,shown\n"
+  line_feed    | "\n"
+  windows_end  | "\r\n"
+  order_mark   | "\u{feff}"
+  drive        | "time,range\n0,99\n"
+}
+
+type Naming = direct | by_link | by_two_links
+
+test "--csv replaces a file exactly if it's empty or an export" (
+  pieces: List<Piece>,
+  rest: List<u8>?,
+  naming: Naming,
+) with scenarios {
+  before = concat([pieces.first_items(3).map(piece => piece.text).join(""), rest else []])
+  with_tool(() => {
+    write_file("file.csv", before)
+    file_details.make_symlink("file.csv", "link.csv")
+    file_details.make_symlink("link.csv", "far.csv")
+    name = match naming {
+      :direct => "file.csv"
+      :by_link => "link.csv"
+      :by_two_links => "far.csv"
+    }
+
+    _ = run_command("rules.json city.csv --csv new.csv")
+    exported = read_file("new.csv") else panic("a new file is saved")
+    ran = run_command("rules.json city.csv --csv {name}")
+    if before.is_empty() or before.starts_with("{exported.lines()[0]}\n") {
+      expect ran == CommandResult { stdout: city_report }
+      expect read_file("file.csv") == exported
+    } else {
+      expect ran == not_an_export(name)
+      expect read_file_bytes("file.csv") == before
+    }
   })
 }
 
