@@ -9,8 +9,6 @@
   never understates can rest at 1 in a parked car, if the error limit allows that.
 - **Should a trace that lacks a readout's column stop the run?** Here it's one line in the summary, and the
   exit code can still be 0. So a drive headed `Range` for `range` doesn't count against that limit.
-- **Should `--csv` replace a file that it didn't write?** Here it replaces any that isn't an input. So
-  `rules.json --csv *.csv` overwrites the first recorded drive, and tunes on the rest.
 
 ## Rules that must always hold
 1. A readout marked as never overstating is never above its source value, and one marked as never
@@ -20,6 +18,7 @@
 4. The settings that I'm told to use are the steadiest of those that were tried and passed.
 5. The digits never turn back unless the source has moved back by more than the hysteresis.
 6. The timeline shows what the driver would see with the settings that I'm told to use.
+7. `--csv` never destroys the contents of a file that isn't one of its exports, and never overwrites an input.
 
 ## Other rules
 - A value's size is its distance from zero, so the grid below zero mirrors the one above. Overstating
@@ -37,4 +36,7 @@
   a readout with none in any trace, stops the run.
 - An unknown or repeated field in the rules, or two readouts with one name, stops the run.
 - A readout with no passing setting has no printed timeline, and its `shown` column in the CSV is blank.
-- `--csv` replaces its file whole or not at all, and refuses to overwrite an input.
+- `--csv` replaces its file whole or not at all. The heading line has to match to the byte, so an export
+  that was saved again with CR LF or a byte-order mark is kept. So is a file that we may not read.
+- `--csv /dev/stdout` and `/dev/stderr` (or `/dev/fd/1` and `2`) print, even after `>> log`. Under any other
+  name, that log is an ordinary file.

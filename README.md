@@ -26,7 +26,9 @@ It prints a summary for each readout, and then a timeline for each readout and t
 before. The steadiest setting has the fewest reversals, then the fewest changes, then the least hysteresis.
 
 - `--trials` also lists every amount that was tried, with its score or the sample that rejected it.
-- `--csv FILE` saves every sample with its plain and its shown value, for plotting.
+- `--csv FILE` saves every sample with its plain and its shown value, for plotting. It replaces a file
+  only if that's empty or begins with the heading line that `--csv` writes, and isn't an input. Any other
+  file, named directly or through a link, is left untouched, and counts as bad input.
 
 It exits with 0 if every readout has a passing setting, 1 if one has none, 2 for bad input, and 3 if
 it can't write its output.
@@ -97,6 +99,11 @@ The output
 - In those rows, what the driver sees is written exactly, and so is a source of up to nine places. A
   longer source is written to nine, and its last digit may be one out: 99.30000000000001 is 99.300000001.
 
+The files
+- A run writes at most one file, the CSV. Before it does, it has found that the file is missing, is empty,
+  isn't an ordinary file, or begins with the export's heading line. Standard output and error aren't checked.
+  That doesn't cover what another program writes there between the check and the end of the save.
+
 The proofs start after the JSON and CSV are parsed and each number is read. They stop at the text of each
 line and cell, before it's escaped, laid out and written. They cover runs that finish, and don't rule out
 a crash, such as from running out of memory.
@@ -108,6 +115,8 @@ Only tested:
   places are written, and the exit codes 0 and 1.
 - On generated numbers: that a source with more than nine places compares with the rules as it was written.
 - On generated traces: that columns that no readout uses make no difference to the samples.
-- By examples: refusing bad input, which amounts the default sweep has, and the tables' alignment.
+- On generated files and links: that `--csv` does replace an empty file or an export, and how it refuses others.
+- By examples: refusing bad input, that `--csv` spares an export that's an input, which amounts the default
+  sweep has, and the tables' alignment.
 - Under simulated crashes and disk failures: that `--csv` replaces its file whole or not at all.
 - By a script: the direction, grid and error limit in the CSV of a 100,000-row drive.

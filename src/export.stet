@@ -4,6 +4,9 @@ import ./amount { spells }
 import ./study { Study }
 import ./trace { Trace }
 
+// Every export begins with this, which is how a later run knows that it may replace the file.
+pub const heading_line = "readout,trace,time,source,plain,shown\n"
+
 // Whether `cells` is the row for one sample, with each number exactly as it was worked out.
 spec fn is_row(cells: [Text], study: Study, trace: Trace, drive: Size, sample: Int) -> Bool {
   series = trace.series(study.readout.column)
@@ -50,8 +53,8 @@ fn write_drive(edit writer: csv.Writer, study: Study, traces: [Trace], drive: Si
 pub fn write<E>(studies: [Study], traces: [Trace], add: fn([u8]) fails E) {
   proved require every study in studies { study.is_of(traces) }
 
+  add(heading_line)
   var writer = csv.Writer.for_programs(',', line_ending: :lf)
-  writer.write_row(["readout", "trace", "time", "source", "plain", "shown"])
   for study in studies {
     for drive in 0..traces.size {
       write_drive(edit writer, study, traces, drive)

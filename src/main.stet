@@ -66,6 +66,15 @@ fn is_standard_stream(name: Str) -> Bool {
   name is "/dev/stdout" | "/dev/fd/1" | "/dev/stderr" | "/dev/fd/2"
 }
 
+// Whether `path` leads to an ordinary file whose contents can't be seen to be an export.
+fn has_contents_to_keep(path: Path) -> Bool {
+  found = io.stat(path) else return false
+  if found.kind is not :file or found.size == 0 { return false }
+
+  file = io.open(path) catch io.Error { reason: :denied, .. } { return true }
+  file.read_exact(0, export.heading_line.size) != export.heading_line.bytes
+}
+
 fn save_csv(out: cli.File, options: Options, studies: [Study], traces: [Trace]) {
   proved require every study in studies { study.is_of(traces) }
 
@@ -74,6 +83,12 @@ fn save_csv(out: cli.File, options: Options, studies: [Study], traces: [Trace]) 
       or options.traces.any(file => io.is_same_file(out.path(), file.path()))
     if is_input {
       fail Failure.bad_input("{out}: --csv would overwrite an input")
+    }
+
+    if not is_standard_stream(out.path().display()) and has_contents_to_keep(out.path()) {
+      fail Failure.bad_input(
+        "{out}: --csv replaces only its own exports, so remove this file or choose another name"
+      )
     }
 
     io.save_or_print(out.path(), add => export.write(studies, traces, add))

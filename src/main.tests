@@ -201,6 +201,25 @@ test "--csv leaves a drive alone if the output's name was forgotten" with scenar
   })
 }
 
+test "--csv leaves a file alone if it may be written but not read" with scenarios {
+  with_tool(() => {
+    write_file("locked.csv", city)
+    file_details.chmod("locked.csv", 0o200)
+    expect run_command("rules.json city.csv --csv locked.csv") == not_an_export("locked.csv")
+  })
+}
+
+test "--csv never overwrites an export that is also an input" with scenarios {
+  with_tool(() => {
+    exported = "readout,trace,time,source,plain,shown\nrange,old.csv,0,7.5,7,7\n"
+    write_file("out.csv", exported)
+    write_file("again.json", rules_file.replace(`"unit"`, `"column": "source", "unit"`))
+    expect run_command("again.json out.csv --csv out.csv")
+      == refused("out.csv: --csv would overwrite an input")
+    expect read_file("out.csv") == exported
+  })
+}
+
 // Pieces of an export, and of files that could be mistaken for one.
 table Piece    | text: Str {
   headings     | "readout,trace,time,source,plain"
@@ -245,7 +264,7 @@ test "--csv replaces a file exactly if it's empty or an export" (
 
 test "whatever fails, the CSV is the old one or the new one" with scenarios {
   with_tool(() => {
-    write_file("out.csv", "old\n")
+    write_file("out.csv", "readout,trace,time,source,plain,shown\nrange,old.csv,0,7.5,7,7\n")
     check_all_or_nothing("rules.json city.csv --csv out.csv")
   })
 }

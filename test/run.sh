@@ -15,3 +15,23 @@ if [ -c /dev/full ]; then
   "$PROGRAM" examples/rules.json examples/commute.csv > /dev/full 2> error || code=$?
   [ "$code" = 3 ] || { echo "expected exit code 3, but got $code: $(cat error)"; exit 1; }
 fi
+
+# --csv writes to a named pipe, and to a standard stream even if that's a file with something in it.
+heading=readout,trace,time,source,plain,shown
+mkfifo pipe
+timeout 60 cat pipe > piped &
+"$PROGRAM" examples/rules.json examples/commute.csv --csv pipe > report
+wait $!
+[ "$(head -n 1 piped)" = "$heading" ]
+
+for stream in /dev/stdout /dev/stderr; do
+  echo earlier > log
+  "$PROGRAM" examples/rules.json examples/commute.csv --csv "$stream" >> log 2>&1
+  [ "$(head -n 2 log)" = "$(printf 'earlier\n%s' "$heading")" ]
+done
+
+# Under its own name, that file is kept like any other.
+code=0
+"$PROGRAM" examples/rules.json examples/commute.csv --csv log >> log 2> error || code=$?
+[ "$code" = 2 ]
+[ "$(head -n 1 log)" = earlier ]
