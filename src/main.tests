@@ -109,6 +109,24 @@ test "bad input is named, and nothing is reported" with scenarios {
   })
 }
 
+test "a drive isn't left out because its logger wrote Range for range" with scenarios {
+  with_tool(() => {
+    write_file(
+      "two.json",
+      `
+        {"readouts": [
+          {"name": "range", "rounding": "never_overstate", "max_error": 3, "steps": [{"step": 1}]},
+          {"name": "speed", "rounding": "never_understate", "max_error": 2, "steps": [{"step": 1}]}
+        ]}
+        `,
+    )
+    write_file("a.csv", "time,range,speed\n0,99,5\n1,102,5\n2,99,5\n")
+    write_file("b.csv", "time,Range,speed\n0,99,5\n1,102.05,5\n")
+    expect run_command("two.json a.csv b.csv")
+      == refused(`b.csv: there's no column named "range", but there's one named "Range"`)
+  })
+}
+
 test "a timeline follows a gappy source through zero and into a coarser step" with scenarios {
   with_tool(() => {
     write_file(
