@@ -93,3 +93,48 @@ test "each sample is read with its time, whatever other columns there are" (
     expect (trace.rows[series.rows[i]].time, Int(source)) == expected[i]
   }
 }
+
+// Spellings in one family differ only in the case of the letters A to Z.
+table Spelling        | text: Str | family: Int {
+  lower               | "range"   | 0
+  title               | "Range"   | 0
+  upper               | "RANGE"   | 0
+  misspelled          | "rnage"   | 1
+  clock               | "Time"    | 2
+  loud_clock          | "TIME"    | 2
+  accent              | "été"     | 3
+  accent_and_capital  | "éTé"     | 3
+  capital_with_accent | "Été"     | 4
+}
+
+test "a column is read, or refused if it's only there in another case, or else left out" (
+  columns: List<Spelling>,
+  others: List<Spelling>,
+  padded: Bool,
+) {
+  wanted = Set.of(columns.first_items(3)).keys()
+  headings = Set.of(others.first_items(4)).keys()
+  space = if padded { " " } else { "" }
+  text = "time,speed{headings.map(heading => ",{space}{heading.text}{space}").join("")}\n"
+    + "0,30{",7".repeat(headings.size)}\n"
+  names: List<Text> = ["speed"] + wanted.map(column => column.text)
+
+  var complaints = List<Text>()
+  for column in wanted.filter(each => not headings.has(each)) {
+    for heading in headings.filter(each => each.family == column.family and not wanted.has(each)) {
+      complaints.push(
+        "there's no column named \"{column.text}\", but there's one named \"{heading.text}\""
+      )
+    }
+  }
+
+  trace = parse("a.csv", text, names) catch e {
+    expect complaints.has(e.message)
+    return
+  }
+
+  expect complaints == []
+  for column in wanted {
+    expect trace.series(column.text).sources.size == if headings.has(column) { 1 } else { 0 }
+  }
+}
