@@ -7,8 +7,6 @@
   limit of 3, gets 2.1 and ends on 2. Leaving out "fewest changes" would give 0.
 - **Should a source of exactly 0 always show 0?** Here it gets no special treatment, so a speed that
   never understates can rest at 1 in a parked car, if the error limit allows that.
-- **Should a trace that lacks a readout's column stop the run?** Here it's one line in the summary, and the
-  exit code can still be 0. So a drive headed `Range` for `range` doesn't count against that limit.
 
 ## Rules that must always hold
 1. A readout marked as never overstating is never above its source value, and one marked as never
@@ -30,8 +28,10 @@
   with an odd last digit, so that they never look like a round number.
 - Times are numbers. They may repeat but not go backward, and they only label the timeline.
 - A cell that isn't a number, such as NaN, stops the run. So does a repeated heading for the time or a source.
-- Columns that no readout uses may have any headings and cells, and a row with no time and no sample is
-  skipped. But the whole file has to be valid CSV in UTF-8, with as many cells in each row as in the header.
+- Columns that no readout uses may have any cells, and any headings but a missing source's in another case.
+  A row with no time and no sample is skipped. But the whole file has to be valid CSV in UTF-8, with as many
+  cells in each row as in the header.
+- A heading that the time or another readout uses is never taken for a missing source's in another case.
 - A trace may lack some readouts, and the summary says so. A trace with no samples for any readout, or
   a readout with none in any trace, stops the run.
 - An unknown or repeated field in the rules, or two readouts with one name, stops the run.

@@ -58,6 +58,11 @@ means no sample. Values are within a billion of zero, and may have any number of
 a separate drive, and one setting has to pass on all of them. Two million rows of three readouts take
 about 15 s and 300 MB.
 
+A trace is refused if it lacks a readout's column but has an unused heading that differs from it only in
+the case of A to Z, such as `Range` for `range`. Any other misspelling can't be told from a drive without
+that sensor. That drive then doesn't count against the readout's limit, and the exit code can still be 0,
+so look in the summary for "has no samples for this readout".
+
 ## Using the result
 
 To get the same digits in the car, round the first sample plainly. For each later one, with hysteresis `h`:
@@ -114,7 +119,8 @@ Only tested:
   trace is reported, the rest of the summary's text, `--trials`, the counts of plain changes, how many
   places are written, and the exit codes 0 and 1.
 - On generated numbers: that a source with more than nine places compares with the rules as it was written.
-- On generated traces: that columns that no readout uses make no difference to the samples.
+- On generated traces: that columns that no readout uses make no difference to the samples, and that
+  a source's heading in another case is refused.
 - On generated files and links: that `--csv` does replace an empty file or an export, and how it refuses others.
 - By examples: refusing bad input, that `--csv` spares an export that's an input, which amounts the default
   sweep has, and the tables' alignment.

@@ -127,6 +127,26 @@ test "a drive isn't left out because its logger wrote Range for range" with scen
   })
 }
 
+test "beside the exact heading, one in another case is just unused" with scenarios {
+  with_tool(() => {
+    write_file("a.json", rules_file.replace("0.2, 0.5, 1, 2", "0.5"))
+    write_file("a.csv", "time,Range,range\n0,x,99.8\n1,x,100.2\n2,x,99.9\n")
+    expected = """
+      range (never overstates): use hysteresis 0.5 km
+                   hysteresis  reversals  changes  worst error
+        plain               0          1        2          0.9
+        steadiest         0.5          0        0          1.2
+        Tried 2 amounts on 3 samples, and 2 passed.
+
+      Timeline of range in a.csv
+        time  source  driver sees
+           0    99.8        99 km  holds through 2 plain changes
+
+      """
+    expect run_command("a.json a.csv") == CommandResult { stdout: expected }
+  })
+}
+
 test "a timeline follows a gappy source through zero and into a coarser step" with scenarios {
   with_tool(() => {
     write_file(

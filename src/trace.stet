@@ -34,10 +34,14 @@ data Layout { width: Size, time: Size, sources: Map<Text, Size> }
 // Reads the header. A heading may be repeated, unless that leaves it unclear which column to read.
 fn read_layout(edit reader: csv.Reader, wanted: [Text]) -> Layout {
   headings: List<Text> = if reader.next() { reader.row } else { [] }
-  var positions = Map<Text, Size>()
+  var positions = Map<Text, Size>(), unused = List<Str>()
   for position, heading in headings {
     name = heading.trim()
-    if name != time_column and not wanted.has(name) { continue }
+    if name != time_column and not wanted.has(name) {
+      unused.push(name)
+      continue
+    }
+
     if positions.has(name) {
       fail invalid_at(reader.line, "two columns are named \"{name}\"")
     }
@@ -47,6 +51,16 @@ fn read_layout(edit reader: csv.Reader, wanted: [Text]) -> Layout {
 
   time = positions.swap_remove(time_column)
     else fail Invalid { message: "there's no column named \"{time_column}\"" }
+
+  // Otherwise the drive would pass for one without that sensor, and not count against its limit.
+  for column in wanted {
+    if positions.has(column) { continue }
+    heading = unused.first_where(name => name.equals_no_case_ascii(column)) else continue
+    fail Invalid {
+      message: "there's no column named \"{column}\", but there's one named \"{heading}\"",
+    }
+  }
+
   Layout { width: headings.size, time, sources: positions }
 }
 

@@ -42,6 +42,11 @@ test "a trace that would check nothing is refused" {
     == "there are no samples for any readout"
 }
 
+test "a heading in another case is named, even if the trace has no other source" {
+  expect refusal(each("time,RANGE\n0,1\n", "time,RANGE,RANGE\n"))
+    == `there's no column named "range", but there's one named "RANGE"`
+}
+
 test "no text makes it panic" (rows: Text) { _ = refusal("time,range\n{rows}") }
 
 test "columns that no readout uses may share a name" {
@@ -56,7 +61,9 @@ test "a row that has only a note is skipped" {
 }
 
 // Headings are drawn from a few, so that they repeat and resemble the ones that are wanted.
-const unused_headings: List<Text> = ["note", " note ", "", " ", "Time", "range 2", "a,\"b\"\n"]
+const unused_headings: List<Text> = [
+  "note", " note ", "", " ", "Time", "Range", "range 2", "a,\"b\"\n",
+]
 
 data UnusedColumn { position: u8, heading: u8, cells: List<Text> }
 
