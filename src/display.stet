@@ -8,7 +8,10 @@ pub table Rounding | description: Str {
   never_understate | "never understates"
 }
 
-pub data Display { grid: Grid, rounding: Rounding }
+pub data Display { grid: Grid, rounding: Rounding, exact_zero: Bool = false }
+
+// Whether 0 has to be shown for this source, whatever the hysteresis.
+pub spec fn Display.must_show_zero(self, source: Int) -> Bool { @exact_zero and source == 0 }
 
 // Whether `shown` is on the grid, and on the permitted side of the source.
 pub spec fn Display.may_show(self, shown: Int, source: Int) -> Bool {
@@ -73,6 +76,9 @@ pub spec fn turns_back(timeline: [Shown], first: Int, second: Int) -> Bool {
 pub fn Display.replay(self, sources: [Source], hysteresis: Distance) -> List<Shown> {
   claim result.size == sources.size
   claim every i in 0..sources.size { @may_show(result[i], sources[i]) }
+  claim every i in 0..sources.size {
+    if @must_show_zero(sources[i]) { result[i] == 0 }
+  }
 
   claim if sources.size > 0 { result[0] == @round(sources[0]) }
   claim every i in 1..sources.size { result[i] == @next(result[i - 1], sources[i], hysteresis) }

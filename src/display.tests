@@ -31,10 +31,11 @@ test "an error of exactly the limit is allowed" {
 test "a replay agrees with the slow model" (
   plan: small.GridPlan,
   rounding: Rounding,
+  exact_zero: Bool,
   sources: List<small.Value>,
   hysteresis: small.Hysteresis,
 ) {
-  display = Display { grid: plan.grid(), rounding }
+  display = Display { grid: plan.grid(), rounding, exact_zero }
   expect display.replay(sources.map(source => Source(source)), hysteresis).map(shown => Int(shown))
     == small.model_replay(display, sources, hysteresis)
 }

@@ -14,6 +14,7 @@ type Move = Int where -5 <= it <= 5
 pub data ReadoutPlan {
   grid: GridPlan,
   rounding: Rounding,
+  exact_zero: Bool,
   is_loose: Bool,  // Most drawn limits reject everything, so this adds room for a whole step.
   listed: List<small.Hysteresis>,
 } where listed.size <= 5
@@ -74,7 +75,7 @@ fn sources_of(samples: [Sample]) -> List<Value> { samples.map(sample => sample.s
 fn model_readout(name: Str, unit: Str, plan: ReadoutPlan, drives: [List<Sample>]) -> ModelReadout {
   slack = if plan.is_loose { 7 } else { 0 }
   bands = plan.grid.grid().bands.map(band => Band { ..band, max_error: band.max_error + slack })
-  display = Display { grid: Grid { bands }, rounding: plan.rounding }
+  display = Display { grid: Grid { bands }, rounding: plan.rounding, exact_zero: plan.exact_zero }
   amounts = List.filled_by(13, i => Distance(i)).filter(each => each == 0 or plan.listed.has(each))
   trials = small.model_trials(display, drives.map(drive => sources_of(drive)), amounts)
   ModelReadout {
@@ -111,7 +112,7 @@ fn ModelReadout.rules(self) -> Text {
   })
 
   "\{\"name\": \"{@name}\", \"unit\": \"{@unit}\", \"rounding\": \"{@display.rounding.name}\","
-    + " \"steps\": [{steps.join(", ")}],"
+    + " \"exact_zero\": {@display.exact_zero}, \"steps\": [{steps.join(", ")}],"
     + " \"hysteresis\": [{@listed.map(each => number(each)).join(", ")}]}"
 }
 

@@ -30,6 +30,7 @@ data ReadoutEntry {
   column: Name?,
   unit: Text = "",
   rounding: Rounding,
+  exact_zero: Bool = false,
   max_error: Number?,
   steps: List<StepEntry>,
   hysteresis: List<Number>?,
@@ -97,6 +98,7 @@ fn read_readout(entry: ReadoutEntry) -> Readout {
     result.name == entry.name
       and result.column == (entry.column else entry.name)
       and result.display.rounding == entry.rounding
+      and result.display.exact_zero == entry.exact_zero
   }
 
   claim if succeeds {
@@ -115,7 +117,12 @@ fn read_readout(entry: ReadoutEntry) -> Readout {
     fail Invalid { message: "the column \"{time_column}\" holds the times, and can't be a source" }
   }
 
-  display = Display { grid: read_grid(entry), rounding: entry.rounding }
+  display = Display {
+    grid: read_grid(entry),
+    rounding: entry.rounding,
+    exact_zero: entry.exact_zero,
+  }
+
   amounts = if entry.hysteresis is some(listed) {
     listed_amounts(listed)
   } else {

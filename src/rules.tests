@@ -61,6 +61,12 @@ test "no safety rule has a default, and a misspelled one isn't skipped" {
   expect steps_refusal(`[{"step": 1, "max_eror": 1}]`).contains("max_eror")
 }
 
+test "exact_zero is true or false" {
+  fields = `"rounding": "nearest", "max_error": 1, "steps": [{"step": 1}], "exact_zero": `
+  expect refusal(file_with(fields + each(`"yes"`, `"true"`, "1", "0")))
+    == `"readouts[0].exact_zero": must be true or false`
+}
+
 test "a rule that's given twice is refused, so that neither is skipped" {
   fields = `"rounding": "never_overstate", "max_error": 1, "steps": [{"step": 1}]`
   expect refusal(file_with(fields + `, "rounding": "nearest"`))

@@ -34,7 +34,7 @@ pub fn values_of(grid: Grid) -> List<Int> {
 }
 
 // A slow model of a display, which walks along the grid one value at a time. The digits take a step
-// if the source is past that step's threshold by the hysteresis.
+// if the source is past that step's threshold by the hysteresis. An exact zero puts them at 0.
 pub fn model_replay(display: Display, sources: [Value], hysteresis: Int) -> List<Int> {
   values = values_of(display.grid)
   var timeline = List<Int>(), at = 0
@@ -45,6 +45,7 @@ pub fn model_replay(display: Display, sources: [Value], hysteresis: Int) -> List
       at -= 1
     }
 
+    if display.exact_zero and source == 0 { at = values.find(0) else panic("0 is on every grid") }
     timeline.push(values[at])
   }
 
