@@ -5,8 +5,6 @@
   change before it, as in 99, 100, 99), then the fewest changes, then the least hysteresis. So a drive
   with no flicker can still get hysteresis: 1, 2, 3, 4, 5 in steps of 1, never overstated and with a
   limit of 3, gets 2.1 and ends on 2. Leaving out "fewest changes" would give 0.
-- **Should a source of exactly 0 always show 0?** Here it gets no special treatment, so a speed that
-  never understates can rest at 1 in a parked car, if the error limit allows that.
 
 ## Rules that must always hold
 1. A readout marked as never overstating is never above its source value, and one marked as never
@@ -14,9 +12,11 @@
 2. Every displayed value lies on the step grid for its size.
 3. Settings that break the error limit on any supplied sample are rejected, and no others are.
 4. The settings that I'm told to use are the steadiest of those that were tried and passed.
-5. The digits never turn back unless the source has moved back by more than the hysteresis.
+5. The digits never turn back unless the source has moved back by more than the hysteresis. That gives way
+   only for a change that rule 8 makes, and for the next change after it.
 6. The timeline shows what the driver would see with the settings that I'm told to use.
 7. `--csv` never destroys the contents of a file that isn't one of its exports, and never overwrites an input.
+8. A readout with `exact_zero` shows 0 whenever its source is exactly 0.
 
 ## Other rules
 - A value's size is its distance from zero, so the grid below zero mirrors the one above. Overstating

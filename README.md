@@ -45,6 +45,7 @@ it can't write its output.
 | `name` | The readout, and the trace column that feeds it. Add `column` if that has another name. |
 | `unit` | An optional label. |
 | `rounding` | `never_overstate` (down), `nearest`, or `never_understate` (up). |
+| `exact_zero` | If `true`, a source of exactly 0 shows 0 whatever the hysteresis, as a parked car's speed should. `0.00` and `-0` are 0, and 0.0000000001 isn't. The default is `false`. |
 | `steps` | The step for each size, from 0 upward. Each `from` is a multiple of its own step. |
 | `max_error` | How far the digits may be from the source. A step's own limit replaces the readout's while the source is of that size. |
 | `hysteresis` | An optional list of amounts to try, such as `[0.5, 1]`. 0 is always tried. Without a list, it tries each amount of two significant digits, from about a hundredth of the finest step up to the loosest limit. |
@@ -67,8 +68,9 @@ so look in the summary for "has no samples for this readout".
 
 To get the same digits in the car, round the first sample plainly. For each later one, with hysteresis `h`:
 
-    if source > shown:  shown = max(shown, round(source - h))    # h is 0 here for never_understate
-    else:               shown = min(shown, round(source + h))    # h is 0 here for never_overstate
+    if exact_zero and source == 0:  shown = 0
+    else if source > shown:         shown = max(shown, round(source - h))    # h is 0 here for never_understate
+    else:                           shown = min(shown, round(source + h))    # h is 0 here for never_overstate
 
 The error limit is checked only on the samples that you supply. So include drives in which each source
 both rises and falls, such as a recharge.
@@ -81,15 +83,17 @@ has the exact statements.
 The display
 - A readout that never overstates is never above its source, one that never understates is never below
   it, and every value is on the step grid for its size.
+- A readout with `exact_zero` shows 0 whenever its source is 0.
 - Wherever the digits turn back in a drive, the source has moved that way by more than the hysteresis
-  since their last change.
+  since their last change. With `exact_zero`, that leaves out a change at a source of 0, and the next one.
 - The digits lag by no more than the hysteresis: each value is between the plain roundings of the source
-  less and plus that amount. They can stay that far behind for as long as the source rests.
+  less and plus that amount. They can stay that far behind for as long as the source rests, except at
+  an exact zero.
 - With no hysteresis, each value is the closest one permitted, and a tie goes away from zero.
 
 The tuning
-- A readout has the rounding, steps and limits of its entry in the rules, and is tuned with those on the
-  samples in its own column. The amounts rise from 0, and if they're listed, they are just those and 0.
+- A readout has the rounding, `exact_zero`, steps and limits of its entry in the rules, and is tuned with those
+  on the samples in its own column. The amounts rise from 0, and if they're listed, they are just those and 0.
 - An amount is rejected exactly when its replay breaks the error limit on some sample. The sample that's
   kept as the reason is the first such one, and the amount picked as the least that fails is the least.
 - A passing amount's reversals, changes and worst error are the true ones for its replays.
@@ -100,7 +104,7 @@ The output
 - The amount after "use hysteresis" is exactly the recommended one.
 - A timeline has a row for the first sample and for each change, and no others. A drive in the CSV has
   a row for every sample. Each row has its sample's time and source, and the value from the replay with
-  the recommended hysteresis, so that value keeps to the direction, the grid and the error limit.
+  the recommended hysteresis, so that value keeps to the direction, the grid, the error limit and `exact_zero`.
 - In those rows, what the driver sees is written exactly, and so is a source of up to nine places. A
   longer source is written to nine, and its last digit may be one out: 99.30000000000001 is 99.300000001.
 
@@ -125,4 +129,4 @@ Only tested:
 - By examples: refusing bad input, that `--csv` spares an export that's an input, which amounts the default
   sweep has, and the tables' alignment.
 - Under simulated crashes and disk failures: that `--csv` replaces its file whole or not at all.
-- By a script: the direction, grid and error limit in the CSV of a 100,000-row drive.
+- By a script: the direction, grid, error limit and exact zeros in the CSV of a 100,000-row drive.

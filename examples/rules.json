@@ -15,6 +15,7 @@
       "name": "speed",
       "unit": "km/h",
       "rounding": "never_understate",
+      "exact_zero": true,
       "max_error": 2,
       "steps": [{"step": 1}]
     },

@@ -11,6 +11,7 @@ test "extra places never carry a value onto or across a round number" {
   expect read_source("99.99999999999999") == 100 * one - 1
   expect read_source("100.00000000000001") == 100 * one + 1
   expect read_source("-100.00000000000001") == -100 * one - 1
+  expect read_source("0.0000000001") == 1
   expect read_source("1e-300") == 1
   expect read_source("-1e-99999999999999999999") == -1
 }

@@ -55,6 +55,8 @@ fn Display.next(self, shown: Shown, source: Source, hysteresis: Distance) -> Sho
     @round(source - hysteresis) <= result <= @round(source + hysteresis)
   }
 
+  if @exact_zero and source == 0 { return 0 }
+
   if source > shown {
     delay = if @rounding is :never_understate { 0 } else { hysteresis }
     max(shown, @round(source - delay))
@@ -121,7 +123,7 @@ proof fn rounding_keeps_order(display: Display, low: Target, high: Target) {
 }
 
 // If one sample moves the digits and a later one moves them back, the source has come back by more
-// than the hysteresis.
+// than the hysteresis, unless one of them had to show 0.
 pub proof fn noise_cannot_undo_a_change(
   display: Display,
   before: Shown,
@@ -130,6 +132,7 @@ pub proof fn noise_cannot_undo_a_change(
   hysteresis: Distance,
 ) {
   require display.grid.has(before)
+  require not display.must_show_zero(first) and not display.must_show_zero(second)
 
   spec changed = display.next(before, first, hysteresis)
   claim if before < changed and display.next(changed, second, hysteresis) < changed {
@@ -153,7 +156,7 @@ pub proof fn noise_cannot_undo_a_change(
 }
 
 // Wherever the digits turn back in a drive, the source has moved that way by more than the
-// hysteresis since their last change.
+// hysteresis since their last change. That gives way only if either change was to an exact zero.
 pub proof fn noise_cannot_turn_a_replay_back(
   display: Display,
   sources: [Source],
@@ -162,7 +165,10 @@ pub proof fn noise_cannot_turn_a_replay_back(
   second: Size,
 ) {
   spec timeline = display.replay(sources, hysteresis)
-  claim if turns_back(timeline, first, second) {
+  spec is_usual_turn = turns_back(timeline, first, second)
+    and not display.must_show_zero(sources[first])
+    and not display.must_show_zero(sources[second])
+  claim if is_usual_turn {
     if timeline[second] < timeline[first] {
       sources[second] < sources[first] - hysteresis
     } else {
@@ -170,7 +176,7 @@ pub proof fn noise_cannot_turn_a_replay_back(
     }
   }
 
-  if turns_back(timeline, first, second) {
+  if is_usual_turn {
     noise_cannot_undo_a_change(
       display,
       timeline[first - 1],

@@ -21,6 +21,11 @@ test "a jump doesn't land where a little noise would undo it" {
   expect in_tens(:never_overstate).replay([50, 400, 399], 3) == [50, 390, 390]
 }
 
+test "only an exact 0 overrides the hysteresis" {
+  display = Display { ..in_tens(:never_understate), exact_zero: true }
+  expect display.replay([15, 1, 0, 1, -1, 0], 12) == [20, 20, 0, 10, 10, 0]
+}
+
 test "a drive with no samples shows nothing" { expect in_tens(:nearest).replay([], 3).is_empty() }
 
 test "an error of exactly the limit is allowed" {
@@ -43,10 +48,11 @@ test "a replay agrees with the slow model" (
 test "the digits turn back only if the source has come back by more than the hysteresis" (
   plan: small.GridPlan,
   rounding: Rounding,
+  exact_zero: Bool,
   sources: List<small.Value>,
   hysteresis: small.Hysteresis,
 ) {
-  shown = Display { grid: plan.grid(), rounding }.replay(
+  shown = Display { grid: plan.grid(), rounding, exact_zero }.replay(
     sources.map(source => Source(source)),
     hysteresis,
   )
@@ -54,7 +60,11 @@ test "the digits turn back only if the source has come back by more than the hys
   for i in 1..shown.size {
     move = (shown[i] - shown[i - 1]).sign()
     if move == 0 { continue }
-    if move == -direction { expect (sources[i] - source_at_change) * move > hysteresis }
+    gives_way = exact_zero and (sources[i] == 0 or source_at_change == 0)
+    if move == -direction and not gives_way {
+      expect (sources[i] - source_at_change) * move > hysteresis
+    }
+
     direction = move
     source_at_change = sources[i]
   }

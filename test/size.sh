@@ -7,8 +7,9 @@ rows=${ROWS:-100000}
 awk -v rows="$rows" 'BEGIN {
   print "time,range,speed,outside"
   for (n = 0; n < rows; n++) {
+    parked = n % 5000 >= 4500
     printf "%.1f,%.2f,%.2f,%.2f\n", n / 10, 400 - 390 * n / rows + rand(),
-      70 + 60 * sin(n / 3000) + rand(), 8 * sin(n / 9000) + rand() / 4
+      parked ? 0 : 70 + 60 * sin(n / 3000) + rand(), 8 * sin(n / 9000) + rand() / 4
   }
 }' > drive.csv
 
@@ -30,6 +31,7 @@ awk -F, -v rows="$rows" '
   }
   $1 == "speed" {
     need(error >= 0, "understated")
+    need(source != 0 || shown == 0, "a parked car shows a speed")
     need(shown % 100 == 0, "off the grid")
     need(error <= 200, "over the limit")
   }
