@@ -47,6 +47,38 @@ test "reports the steadiest amount that passes, and its timeline" with scenarios
   )
 }
 
+test "a drive with no flicker gets no hysteresis" with scenarios {
+  with_tool(() => {
+    write_file(
+      "up.json",
+      `
+        {"readouts": [{
+          "name": "range", "unit": "km", "rounding": "never_overstate", "max_error": 3,
+          "steps": [{"step": 1}]
+        }]}
+        `,
+    )
+    write_file("up.csv", "time,range\n0,1\n1,2\n2,3\n3,4\n4,5\n")
+    expected = """
+      range (never overstates): use hysteresis 0 km
+                   hysteresis  reversals  changes  worst error
+        plain               0          0        4            0
+        steadiest           0          0        4            0
+        Tried 121 amounts on 5 samples, and 121 passed.
+
+      Timeline of range in up.csv
+        time  source  driver sees
+           0       1         1 km
+           1       2         2 km
+           2       3         3 km
+           3       4         4 km
+           4       5         5 km
+
+      """
+    expect run_command("up.json up.csv") == CommandResult { stdout: expected }
+  })
+}
+
 test "a sample in a second trace rules an amount out" with scenarios {
   with_tool(() => {
     write_file("hill.csv", "time,range\n0,50\n1,\n2,51.9\n")
