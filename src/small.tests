@@ -103,5 +103,5 @@ pub fn model_choice(trials: [Trial]) -> Choice? {
     Choice { hysteresis: trial.hysteresis, score }
   })
 
-  passing.min_by(choice => (choice.score.reversals, choice.score.changes, choice.hysteresis))
+  passing.min_by(choice => (choice.score.reversals, choice.hysteresis))
 }

@@ -189,7 +189,6 @@ fn steadiest(trials: [Trial]) -> Choice? {
 
 spec fn is_no_worse(best: Choice, hysteresis: Int, score: Score) -> Bool {
   if best.score.reversals != score.reversals { return best.score.reversals < score.reversals }
-  if best.score.changes != score.changes { return best.score.changes < score.changes }
   best.hysteresis <= hysteresis
 }
 
@@ -213,6 +212,11 @@ pub fn tune(display: Display, drives: [Drive], amounts: [Distance]) -> Tuning {
     if judge(display, drives, hysteresis) is :passed(score) {
       result.best is some(best) and is_no_worse(best, hysteresis, score)
     }
+  }
+
+  // Nobody is told to add lag where plain rounding doesn't flicker.
+  claim if amounts.has(0) and judge(display, drives, 0) is :passed(plain) and plain.reversals == 0 {
+    result.best is some(best) and best.hysteresis == 0
   }
 
   claim if result.best is some(best) {
