@@ -1,17 +1,15 @@
 # Notes
 
 ## Open questions about the spec
-- **What is "steadiest"?** Here it is the fewest reversals (a change in the opposite direction to the
-  change before it, as in 99, 100, 99), then the fewest changes, then the least hysteresis. So a drive
-  with no flicker can still get hysteresis: 1, 2, 3, 4, 5 in steps of 1, never overstated and with a
-  limit of 3, gets 2.1 and ends on 2. Leaving out "fewest changes" would give 0.
+None.
 
 ## Rules that must always hold
 1. A readout marked as never overstating is never above its source value, and one marked as never
    understating is never below it.
 2. Every displayed value lies on the step grid for its size.
 3. Settings that break the error limit on any supplied sample are rejected, and no others are.
-4. The settings that I'm told to use are the steadiest of those that were tried and passed.
+4. The settings that I'm told to use are the steadiest of those that were tried and passed: none has
+   fewer reversals, and no smaller one has as few.
 5. The digits never turn back unless the source has moved back by more than the hysteresis. That gives way
    only for a change that rule 8 makes, and for the next change after it.
 6. The timeline shows what the driver would see with the settings that I'm told to use.

@@ -23,7 +23,8 @@ It prints a summary for each readout, and then a timeline for each readout and t
         92    97.9        97 km  holds through 15 plain changes
 
 "Plain" is rounding with no hysteresis. A reversal is a change that goes the opposite way to the one
-before. The steadiest setting has the fewest reversals, then the fewest changes, then the least hysteresis.
+before. The steadiest setting has the fewest reversals, and then the least hysteresis. Changes are
+reported, but decide nothing.
 
 - `--trials` also lists every amount that was tried, with its score or the sample that rejected it.
 - `--csv FILE` saves every sample with its plain and its shown value, for plotting. It replaces a file
@@ -97,8 +98,9 @@ The tuning
 - An amount is rejected exactly when its replay breaks the error limit on some sample. The sample that's
   kept as the reason is the first such one, and the amount picked as the least that fails is the least.
 - A passing amount's reversals, changes and worst error are the true ones for its replays.
-- Of the amounts that are tried and pass, the steadiest is recommended. One that isn't tried may be
-  steadier. If plain rounding fails, so does every amount, and nothing is recommended.
+- Of the amounts that are tried and pass, none has fewer reversals than the recommended one, and no smaller
+  one has as few. So if plain rounding passes and never reverses, the advice is 0. An amount that isn't
+  tried may be steadier. If plain rounding fails, so does every amount, and nothing is recommended.
 
 The output
 - The amount after "use hysteresis" is exactly the recommended one.

@@ -154,10 +154,8 @@ pub fn judge(display: Display, drives: [Drive], hysteresis: Distance) -> Outcome
   :passed(score)
 }
 
-// Of two that are equally steady, the lesser hysteresis follows the source sooner.
-fn rank(hysteresis: Distance, score: Score) -> (Int, Int, Int) {
-  (score.reversals, score.changes, hysteresis)
-}
+// Lag is only worth having where it stops flicker, so the number of changes decides nothing.
+fn rank(hysteresis: Distance, score: Score) -> (Int, Int) { (score.reversals, hysteresis) }
 
 fn steadiest(trials: [Trial]) -> Choice? {
   claim (result is none) == every trial in trials { trial.outcome is :rejected(_) }

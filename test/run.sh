@@ -6,7 +6,7 @@ cp -R "$(dirname "$0")/../examples" .
 "$PROGRAM" examples/rules.json examples/commute.csv examples/motorway.csv > report
 grep -qxF 'range (never overstates): use hysteresis 1.5 km' report
 grep -qxF 'speed (never understates): use hysteresis 0.71 km/h' report
-grep -qxF 'outside (rounds to nearest): use hysteresis 0.33 °C' report
+grep -qxF 'outside (rounds to nearest): use hysteresis 0.19 °C' report
 grep -qxF '    21    99.9        99 km  holds through 16 plain changes' report
 
 # A report that can't be written isn't a success.
