@@ -112,8 +112,9 @@ The output
 
 The files
 - A run writes at most one file, the CSV. Before it does, it has found that the file is missing, is empty,
-  isn't an ordinary file, or begins with the export's heading line. Standard output and error aren't checked.
-  That doesn't cover what another program writes there between the check and the end of the save.
+  isn't an ordinary file, or begins with the export's heading line. That doesn't cover what another program
+  writes there between the check and the end of the save. Nor does it cover the names of standard output and
+  error, which aren't checked. Telling those from other names is only tested.
 
 The proofs start after the JSON and CSV are parsed and each number is read. They stop at the text of each
 line and cell, before it's escaped, laid out and written. They cover runs that finish, and don't rule out
@@ -131,4 +132,5 @@ Only tested:
 - By examples: refusing bad input, that `--csv` spares an export that's an input, which amounts the default
   sweep has, and the tables' alignment.
 - Under simulated crashes and disk failures: that `--csv` replaces its file whole or not at all.
-- By a script: the direction, grid, error limit and exact zeros in the CSV of a 100,000-row drive.
+- By scripts: the direction, grid, error limit and exact zeros in the CSV of a 100,000-row drive, and that
+  `--csv` writes to a pipe and prints to standard output or error.

@@ -24,7 +24,7 @@ timeout 60 cat pipe > piped &
 wait $!
 [ "$(head -n 1 piped)" = "$heading" ]
 
-for stream in /dev/stdout /dev/stderr; do
+for stream in /dev/stdout /dev/stderr /dev/fd/1 /dev/fd/2; do
   echo earlier > log
   "$PROGRAM" examples/rules.json examples/commute.csv --csv "$stream" >> log 2>&1
   [ "$(head -n 2 log)" = "$(printf 'earlier\n%s' "$heading")" ]
