@@ -9,12 +9,15 @@ None.
 2. Every displayed value lies on the step grid for its size.
 3. Settings that break the error limit on any supplied sample are rejected, and no others are.
 4. The settings that I'm told to use are the steadiest of those that were tried and passed: none has
-   fewer reversals, and no smaller one has as few.
+   fewer reversals, and no smaller one has as few. With `--safe`, only the safe ones count.
 5. The digits never turn back unless the source has moved back by more than the hysteresis. That gives way
    only for a change that rule 8 makes, and for the next change after it.
 6. The timeline shows what the driver would see with the settings that I'm told to use.
 7. `--csv` never destroys the contents of a file that isn't one of its exports, and never overwrites an input.
 8. A readout with `exact_zero` shows 0 whenever its source is exactly 0.
+9. With `--safe`, no drive that stays in the span can break the error limit with the amount that I'm told
+   to use.
+10. "Safe up to" is exact: that amount is safe, and a millionth more isn't.
 
 ## Other rules
 - A value's size is its distance from zero, so the grid below zero mirrors the one above. Overstating
@@ -33,7 +36,12 @@ None.
 - A trace may lack some readouts, and the summary says so. A trace with no samples for any readout, or
   a readout with none in any trace, stops the run.
 - An unknown or repeated field in the rules, or two readouts with one name, stops the run.
-- A readout with no passing setting has no printed timeline, and its `shown` column in the CSV is blank.
+- `"span": null` is a bad span, and not a missing one.
+- With `--safe`, a readout's span covers only its own samples, even if another readout has the same column.
+  Of several samples outside a span, the first is named, going by readout and then by trace.
+- `"hysteresis": []` is a list, so `--safe` adds no amount to it.
+- A readout with no passing setting, or with no safe one under `--safe`, has no printed timeline, and its
+  `shown` column in the CSV is blank.
 - `--csv` replaces its file whole or not at all. The heading line has to match to the byte, so an export
   that was saved again with CR LF or a byte-order mark is kept. So is a file that we may not read.
 - `--csv /dev/stdout` and `/dev/stderr` (or `/dev/fd/1` and `2`) print, even after `>> log`. Under any other
