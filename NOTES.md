@@ -36,7 +36,7 @@ None.
 - A trace may lack some readouts, and the summary says so. A trace with no samples for any readout, or
   a readout with none in any trace, stops the run.
 - An unknown or repeated field in the rules, or two readouts with one name, stops the run.
-- `"span": null` is a bad span, and not a missing one.
+- `"span": null` is a bad span, and not a missing one. Like any number in the rules, an end may be in quotes.
 - With `--safe`, a readout's span covers only its own samples, even if another readout has the same column.
   Of several samples outside a span, the first is named, going by readout and then by trace.
 - `"hysteresis": []` is a list, so `--safe` adds no amount to it.

@@ -50,8 +50,9 @@ it can't write its output.
 | `steps` | The step for each size, from 0 upward. Each `from` is a multiple of its own step. |
 | `max_error` | How far the digits may be from the source. A step's own limit replaces the readout's while the source is of that size. |
 | `hysteresis` | An optional list of amounts to try, such as `[0.5, 1]`. 0 is always tried. Without a list, it tries each amount of two significant digits, from about a hundredth of the finest step up to the loosest limit. |
+| `span` | The values that the source can take, ends included, such as `{"min": -40, "max": 60}`. It's optional, and `min` has to be less than `max`. |
 
-Numbers in the rules are from 0 to a billion, with at most six places.
+Numbers in the rules are from 0 to a billion, with at most six places. A span's ends may be as far below 0.
 
 ## Traces
 

@@ -5,6 +5,7 @@
       "unit": "km",
       "rounding": "never_overstate",
       "max_error": 3,
+      "span": {"min": 0, "max": 800},
       "steps": [
         {"step": 1},
         {"from": 100, "step": 5, "max_error": 8},
@@ -17,6 +18,7 @@
       "rounding": "never_understate",
       "exact_zero": true,
       "max_error": 2,
+      "span": {"min": 0, "max": 300},
       "steps": [{"step": 1}]
     },
     {
@@ -24,6 +26,7 @@
       "unit": "°C",
       "rounding": "nearest",
       "max_error": 0.6,
+      "span": {"min": -40, "max": 60},
       "steps": [{"step": 0.5}]
     }
   ]

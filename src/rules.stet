@@ -20,10 +20,15 @@ pub data Invalid { message: Text }
 // amount.read_source relies on rules having no more than six places.
 type Millionths = Decimal(6)
 type Number = Millionths where 0 <= it <= 1_000_000_000, "must be from 0 to 1000000000"
+
+type SpanEnd = Millionths
+  where -1_000_000_000 <= it <= 1_000_000_000, "must be from -1000000000 to 1000000000"
+
 type Name = Text where not it.is_blank(), "can't be blank"
 
 data RulesFile is Json { readouts: List<ReadoutEntry> }
 data StepEntry { from: Number = 0, step: Number, max_error: Number? }
+data SpanEntry { min: SpanEnd, max: SpanEnd } where min < max, "min must be less than max"
 
 data ReadoutEntry {
   name: Name,
@@ -34,6 +39,7 @@ data ReadoutEntry {
   max_error: Number?,
   steps: List<StepEntry>,
   hysteresis: List<Number>?,
+  span: SpanEntry??,  // This tells null, which is refused, from no span.
 }
 
 fn distance(number: Number) -> Distance {
@@ -116,6 +122,8 @@ fn read_readout(entry: ReadoutEntry) -> Readout {
   if column == time_column {
     fail Invalid { message: "the column \"{time_column}\" holds the times, and can't be a source" }
   }
+
+  if entry.span is some(none) { fail Invalid { message: "\"span\" can't be null" } }
 
   display = Display {
     grid: read_grid(entry),

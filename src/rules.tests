@@ -82,3 +82,35 @@ test "names have to be usable" {
   expect refusal(file_with(`"column": "time", ` + fields))
     == `range: the column "time" holds the times, and can't be a source`
 }
+
+fn span_refusal(span: Str) -> Text { steps_refusal(`[{"step": 1}], "span": ` + span) }
+
+test "a span has two ends, in order and within a billion of zero" {
+  expect span_refusal(each(`{"min": -1e9, "max": 1e9}`, `{"min": -0.000002, "max": -0.000001}`))
+    == "accepted"
+  expect span_refusal(`{"min": "0", "max": "800"}`) == "accepted"
+  expect span_refusal(`{"min": 0}`) == `"readouts[0].span.max": is needed`
+  expect span_refusal(`{"max": 0}`) == `"readouts[0].span.min": is needed`
+  expect span_refusal(each(`{"min": 5, "max": 5}`, `{"min": 5, "max": -5}`))
+    == `"readouts[0].span": min must be less than max`
+  expect span_refusal(`{"min": -1000000000.000001, "max": 0}`)
+    == `"readouts[0].span.min": must be from -1000000000 to 1000000000`
+  expect span_refusal(`{"min": 0, "max": 1000000000.000001}`)
+    == `"readouts[0].span.max": must be from -1000000000 to 1000000000`
+  expect span_refusal(`{"min": 0, "max": 0.0000015}`)
+    == `"readouts[0].span.max": must have at most 6 digits after the point`
+}
+
+test "a span of any other shape is refused by name" {
+  expect span_refusal("null") == `range: "span" can't be null`
+  expect span_refusal(
+    each(
+      "800",
+      "[0, 800]",
+      `{"min": "empty", "max": 800}`,
+      `{"min": null, "max": 800}`,
+      `{"min": 0, "max": 800, "step": 1}`,
+      `{"min": 0, "max": 800, "max": 900}`,
+    )
+  ).starts_with(`"readouts[0].span`)
+}
