@@ -120,6 +120,68 @@ pub fn Grid.round_to_nearest(self, target: Target) -> Shown {
   if target - below < above - target or (is_tie and target < 0) { below } else { above }
 }
 
+// Two neighboring values of a grid. They're a step apart, or less where the next band cuts in.
+pub data Gap { below: Shown, above: Shown }
+
+pub spec fn Grid.has_gap(self, gap: Gap) -> Bool {
+  gap.below < gap.above and @has(gap.below) and @has(gap.above) and every value: Int {
+    if @has(value) { value <= gap.below or value >= gap.above }
+  }
+}
+
+// Returns the gap that starts at `target`, or that has it inside.
+pub fn Grid.gap_at(self, target: Target) -> Gap {
+  require target < 2 * largest
+
+  claim @has_gap(result) and result.below <= target < result.above
+
+  Gap { below: @round_down(target), above: @round_up(target + 1) }
+}
+
+// The same for a size, if it's in band `index`. This doesn't have to search the bands.
+fn Grid.gap_in_band(self, index: Size, size: Int) -> Gap? {
+  require index < @bands.size and @bands[index].from <= size <= 2 * largest
+
+  claim (result is not none) == @is_in_band(size, index)
+  claim if result is some(gap) { @has_gap(gap) and gap.below <= size < gap.above }
+
+  step = @bands[index].step
+  below = size - size % step
+  next = @bands.get(index + 1) else return Gap { below, above: below + step }
+  if size >= next.from { return none }
+  Gap { below, above: min(below + step, next.from) }
+}
+
+// Of two gaps that are equally wide, one below zero counts as wider. A tie in it rounds down.
+pub spec fn Gap.is_as_wide_as(self, other: Gap) -> Bool {
+  @above - @below > other.above - other.below
+    or (@above - @below == other.above - other.below and (@below < 0 or other.below >= 0))
+}
+
+// Returns the widest gap that starts from `low` to `high`, however many there are.
+pub fn Grid.widest_gap(self, low: Target, high: Target) -> Gap? {
+  require low <= largest and high < largest
+
+  claim if result is some(widest) { @has_gap(widest) and low <= widest.below <= high }
+  claim every gap: Gap {
+    if @has_gap(gap) and low <= gap.below <= high {
+      result is some(widest) and widest.is_as_wide_as(gap)
+    }
+  }
+
+  // Only a band's outermost gap can be short. So on each side, the one nearest zero is enough.
+  var gaps = List<Gap>()
+  for index, band in @bands {
+    if @gap_in_band(index, max(low, band.from).round_up(band.step)) is some(gap) { gaps.push(gap) }
+    if @gap_in_band(index, max(-high - 1, band.from)) is some(mirror) {
+      gaps.push(Gap { below: -mirror.above, above: -mirror.below })
+    }
+  }
+
+  gaps.retain(gap => low <= gap.below <= high)
+  gaps.max_by(gap => (gap.above - gap.below, gap.below < 0))
+}
+
 pub fn Grid.text(self, shown: Shown) -> Text {
   // Any other value would lose digits, and could then look as if it were on the grid.
   proved require @has(shown)

@@ -50,3 +50,26 @@ test "a value is written in the step for its own size" {
   expect Grid { bands }.text(-3 * amount.one / 4) == "-0.75"
   expect Grid { bands }.text(-amount.one) == "-1"
 }
+
+test "a gap is cut short where the next band starts, on both sides of zero" {
+  expect coarsening().gap_at(99) == Gap { below: 99, above: 100 }
+  expect coarsening().gap_at(-100) == Gap { below: -100, above: -99 }
+  expect coarsening().widest_gap(-100, -99) == Gap { below: -99, above: -96 }
+  expect coarsening().widest_gap(97, 99) == Gap { below: 99, above: 100 }
+  expect coarsening().widest_gap(97, 98) is none
+}
+
+test "the widest gap agrees with a search of the grid" (plan: small.GridPlan, low: small.Value) {
+  grid = plan.grid()
+  values = small.values_of(grid)
+  gaps = List.filled_by(values.size - 1, i => Gap { below: values[i], above: values[i + 1] })
+  expect gaps.last_where(gap => gap.below <= low) == grid.gap_at(low)
+
+  for high in low - 1..=40 {
+    candidates = gaps.filter(gap => low <= gap.below <= high)
+    widest = grid.widest_gap(low, high)
+    expect widest.map(gap => gap.above - gap.below)
+      == candidates.map(gap => gap.above - gap.below).max()
+    if widest is some(gap) { expect candidates.has(gap) }
+  }
+}
