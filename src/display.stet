@@ -1,6 +1,6 @@
 // What the driver sees as a source moves.
 import ./amount { Distance, Source }
-import ./grid { Grid, Shown, Target }
+import ./grid { Gap, Grid, Shown, Target }
 
 pub table Rounding | description: Str {
   never_overstate  | "never overstates"
@@ -27,7 +27,7 @@ pub spec fn Display.is_closest(self, shown: Int, source: Int) -> Bool {
   }
 }
 
-fn Display.round(self, target: Target) -> Shown {
+pub fn Display.round(self, target: Target) -> Shown {
   claim @may_show(result, target) and @is_closest(result, target)
   claim if @rounding is :nearest { result == @grid.round_to_nearest(target) }
 
@@ -38,12 +38,37 @@ fn Display.round(self, target: Target) -> Shown {
   }
 }
 
+// Returns the least target that rounds to the top of a gap.
+pub fn Display.threshold(self, gap: Gap) -> Int {
+  proved require @grid.has_gap(gap)
+
+  claim every target: Target { (@round(target) <= gap.below) == (target < result) }
+
+  width = gap.above - gap.below
+  gap.below + match @rounding {
+    :never_overstate => width
+    :nearest => if gap.below < 0 { width / 2 + 1 } else { (width + 1) / 2 }
+    :never_understate => 1
+  }
+}
+
+// Returns the display that treats each source as this one treats its negative.
+pub fn Display.mirrored(self) -> Display {
+  rounding: Rounding = match @rounding {
+    :never_overstate => :never_understate
+    :nearest => :nearest
+    :never_understate => :never_overstate
+  }
+
+  Display { ..self, rounding }
+}
+
 // Returns what follows `shown` when the source moves to `source`.
 //
 // The digits move only as far as the source has cleared by the hysteresis. If they jumped to the
 // plainly rounded value, they could land just past a threshold, and the least noise would bring
 // them back. No hysteresis holds the digits on the side of the source where they may not be.
-fn Display.next(self, shown: Shown, source: Source, hysteresis: Distance) -> Shown {
+pub fn Display.next(self, shown: Shown, source: Source, hysteresis: Distance) -> Shown {
   claim if @grid.has(shown) { @may_show(result, source) }
   claim if @grid.has(shown) and hysteresis == 0 { @is_closest(result, source) }
 

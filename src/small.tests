@@ -40,16 +40,45 @@ pub fn model_replay(display: Display, sources: [Value], hysteresis: Int) -> List
   var timeline = List<Int>(), at = 0
   for index, source in sources {
     extra = if index == 0 { 0 } else { hysteresis }
-    while prefers_higher(display.rounding, values[at], values[at + 1], source, extra) { at += 1 }
-    while not prefers_higher(display.rounding, values[at - 1], values[at], source, -extra) {
-      at -= 1
-    }
-
-    if display.exact_zero and source == 0 { at = values.find(0) else panic("0 is on every grid") }
+    at = model_move(display, values, at, source, extra)
     timeline.push(values[at])
   }
 
   timeline
+}
+
+// Returns where in `values` the digits go from `start`.
+fn model_move(display: Display, values: [Int], start: Int, source: Int, extra: Int) -> Int {
+  if display.exact_zero and source == 0 { return values.find(0) else panic("0 is on every grid") }
+
+  var at = start
+  while prefers_higher(display.rounding, values[at], values[at + 1], source, extra) { at += 1 }
+  while not prefers_higher(display.rounding, values[at - 1], values[at], source, -extra) { at -= 1 }
+  at
+}
+
+// Follows every drive that's made of `sources`, by trying each source from each value that the
+// digits can reach. Returns the `from` of each band in which one of them breaks the limit.
+pub fn model_broken_bands(
+  display: Display,
+  values: [Int],
+  sources: [Int],
+  hysteresis: Int,
+) -> Set<Int> {
+  var reached = List<Int>(), broken = Set<Int>(), done = -1
+  while done < reached.size {
+    (start, extra) = if done < 0 { (0, 0) } else { (reached[done], hysteresis) }
+    for source in sources {
+      at = model_move(display, values, start, source, extra)
+      band = band_for(display.grid, source)
+      if (values[at] - source).abs() > band.max_error { broken.add(band.from) }
+      reached.push_unique(at)
+    }
+
+    done += 1
+  }
+
+  broken
 }
 
 // A positive `bias` favors the lower value, and a negative one the higher.

@@ -1,0 +1,88 @@
+import ./amount { one }
+import ./display { Rounding }
+import ./grid { Band, Grid }
+import ./small
+
+fn in_steps_of(step: Distance, rounding: Rounding, max_error: Distance) -> Display {
+  Display { grid: Grid { bands: [Band { from: 0, step, max_error }] }, rounding }
+}
+
+fn rows(safety: Safety) -> List<UpTo> { safety.bands.map(band => up_to(band.margin)) }
+
+test "digits that lag on a coarser step are held to the source's own limit" {
+  bands: List<Band> = [
+    Band { from: 0, step: one, max_error: 2 * one },
+    Band { from: 100 * one, step: 5 * one, max_error: 8 * one },
+  ]
+  display = Display { grid: Grid { bands }, rounding: :never_understate }
+  expect rows(Safety(display, Span { min: 0, max: 300 * one })) == [:amount(0), :amount(3 * one)]
+  expect rows(Safety(display, Span { min: 0, max: 100 * one })) == [:amount(one), :any_amount]
+}
+
+test "an amount that breaks the limit only by a tie isn't safe" {
+  bands: List<Band> = [
+    Band { from: 0, step: 3 * one, max_error: 6 * one },
+    Band { from: 5 * one, step: 5 * one, max_error: 7 * one },
+  ]
+  display = Display { grid: Grid { bands }, rounding: :nearest }
+  expect rows(Safety(display, Span { min: -5 * one, max: 2 * one }))
+    == [:amount(4_500_000_000), :amount(6_499_999_000)]
+}
+
+const widest = Span { min: -largest, max: largest }
+
+test "the widest span is worked out at once, with the finest step or the coarsest" {
+  rounding = each(Rounding.never_overstate, :never_understate)
+  expect rows(Safety(in_steps_of(millionth, rounding, 3 * millionth), widest))
+    == [:amount(2 * millionth)]
+  expect rows(Safety(in_steps_of(millionth, rounding, largest), widest))
+    == [:amount(largest - millionth)]
+  expect rows(Safety(in_steps_of(largest, rounding, largest), widest)) == [:amount(0)]
+  expect rows(Safety(in_steps_of(largest, rounding, 0), widest)) == [:no_amount]
+}
+
+type Extreme = least | small | half | nearly_all | all
+
+fn Extreme.size(self) -> Distance {
+  [millionth, 7 * millionth, largest / 2, largest - millionth, largest][Int(self)]
+}
+
+test "with extreme rules, a jump from an end of the span keeps to the limit" (
+  step: Extreme,
+  limit: Extreme,
+  rounding: Rounding,
+  source: Source,
+) {
+  display = in_steps_of(step.size(), rounding, limit.size())
+  if Distance.of(Safety(display, widest).margin) is some(hysteresis) {
+    shown = display.replay([each(-largest, largest), source], hysteresis)
+    expect not display.breaks_limit(shown[1], source)
+  }
+}
+
+test "each margin agrees with a search of every drive" (
+  plan: small.GridPlan,
+  rounding: Rounding,
+  exact_zero: Bool,
+  ends: (small.Value, small.Value),
+) {
+  // Most drawn limits leave nothing safe, so each is also tried with room for a whole step.
+  slack = each(0, 7)
+  bands = plan.grid().bands.map(band => Band { ..band, max_error: band.max_error + slack })
+  display = Display { grid: Grid { bands }, rounding, exact_zero }
+  span = Span { min: min(ends.0, ends.1), max: max(ends.0, ends.1) + 1 }
+  sources = List.filled_by(span.max - span.min + 1, i => span.min + i)
+  values = small.values_of(display.grid)
+  safety = Safety(display, span)
+
+  expect safety.bands.map(row => bands[row.index])
+    == bands.filter(band => sources.any(source => small.band_for(display.grid, source) == band))
+  expect safety.bands.map(row => row.margin).min() == safety.margin
+  for row in safety.bands {
+    for hysteresis in [0, row.margin, row.margin + 1] {
+      if Distance.of(hysteresis) is none { continue }
+      broken = small.model_broken_bands(display, values, sources, hysteresis)
+      expect broken.has(bands[row.index].from) == (hysteresis > row.margin)
+    }
+  }
+}
