@@ -1,4 +1,4 @@
-// steady-digits [--trials] [--csv FILE] RULES TRACE...
+// steady-digits [--safe] [--trials] [--csv FILE] RULES TRACE...
 //
 // This is the only module that reads or writes anything.
 import cli
@@ -33,6 +33,7 @@ claim before io.save_or_print(out, _) {
 data Options {
   rules: cli.File,  // a JSON file of the readouts' steps, rounding and error limits
   traces: Traces,   // CSV files, each with a column named time and a column for each source
+  safe: Bool,       // recommend only an amount that no drive in the readout's span can break
   trials: Bool,     // also list every amount that was tried
   csv: cli.File?,   // save the timeline to FILE, with a row for every sample
 }
@@ -43,8 +44,8 @@ Options is cli.Cli { rules as "RULES", traces as "TRACE", csv as "--csv FILE" }
 
 type Failure = bad_input(Text) | write_failed(Text)
 
-fn read_rules(file: cli.File) -> List<Readout> {
-  rules.parse(io.read(file.path())) catch e {
+fn read_rules(file: cli.File, must_be_safe: Bool) -> List<Readout> {
+  rules.parse(io.read(file.path()), must_be_safe) catch e {
     fail Failure.bad_input(match e {
       io.Error(cause) => "{file}: {cause.reason}"
       rules.Invalid(invalid) => "{file}: {invalid.message}"
@@ -117,11 +118,14 @@ fn report(studies: [Study], traces: [Trace], lists_trials: Bool) -> Text {
 
 // Returns whether every readout has a setting that passes.
 fn run(options: Options) -> Bool {
-  readouts = read_rules(options.rules)
+  readouts = read_rules(options.rules, options.safe)
   columns = readouts.map(readout => readout.column)
   traces = options.traces.map(file => read_trace(file, columns))
   studies = readouts.map(readout => Study(readout, traces)) catch e {
-    fail Failure.bad_input("no trace has samples in a column named \"{e.column}\"")
+    fail Failure.bad_input(match e {
+      study.NoSamples(missing) => "no trace has samples in a column named \"{missing.column}\""
+      study.OutsideSpan(outside) => outside.message
+    })
   }
 
   if options.csv is some(out) { save_csv(out, options, studies, traces) }

@@ -451,3 +451,74 @@ test "the report and the CSV agree with the slow model" (plan: rehearsal.Plan) w
     expect ran.exit_code == expected.exit_code()
   })
 }
+
+const spanned_rules = `
+  {"readouts": [{
+    "name": "range", "unit": "km", "rounding": "never_overstate", "max_error": 3,
+    "span": {"min": 0, "max": 800},
+    "steps": [
+      {"step": 1},
+      {"from": 100, "step": 5, "max_error": 8},
+      {"from": 300, "step": 10, "max_error": 15}
+    ],
+    "hysteresis": [1, 2, 2.9, 4]
+  }]}
+  `
+
+const near_150 = "time,range\n0,151.0\n1,149.8\n2,150.6\n3,149.5\n4,151.7\n5,149.4\n6,152.6\n"
+  + "7,149.9\n8,144.2\n9,145.3\n10,153.4\n"
+
+test "--safe needs a span" with scenarios {
+  with_tool(() => {
+    expect run_command("--safe rules.json city.csv --csv out.csv")
+      == refused(`rules.json: range: --safe needs a "span"`)
+    expect read_file("out.csv") is none
+  })
+}
+
+test "--safe refuses a sample outside the span, however slightly" with scenarios {
+  with_tool(() => {
+    write_file("span.json", spanned_rules.replace(`"range"`, `"left", "column": "range"`))
+    write_file("good.csv", "time,range\n0,0\n1,800\n")
+    write_file("glitch.csv", "time,range\n0,799.5\n1,800.0000000001\n")
+    write_file("below.csv", "time,range\n0,\n1,-0\n2,-1e-30\n3,-5\n")
+    expect run_command("--safe span.json good.csv").exit_code == 0
+    expect run_command("--safe span.json good.csv glitch.csv --csv out.csv")
+      == refused("glitch.csv: line 3: left: 800.000000001 is outside its span, 0 to 800")
+    expect run_command("--safe span.json below.csv glitch.csv --csv out.csv")
+      == refused("below.csv: line 4: left: -0.000000001 is outside its span, 0 to 800")
+    expect read_file("out.csv") is none
+  })
+}
+
+test "without --safe, a span changes nothing, even if the samples leave it" with scenarios {
+  with_tool(() => {
+    write_file("span.json", spanned_rules.replace("800", "150"))
+    write_file("drive.csv", near_150)
+    expected = """
+      range (never overstates): use hysteresis 2.9 km
+                   hysteresis  reversals  changes  worst error
+        plain               0          7       10          4.9
+        steadiest         2.9          1        3          7.6
+        Tried 5 amounts on 11 samples, and 4 passed.
+        The least that fails is 4: it shows 145 for 153.4 at drive.csv:12 (error 8.4, limit 8).
+
+      Trials of range
+        hysteresis  reversals  changes  worst error
+                 0          7       10          4.9
+                 1          5        7          5.6
+                 2          3        5          6.7
+               2.9          1        3          7.6  steadiest
+                 4          -        -            -  rejected: shows 145 for 153.4 at drive.csv:12 (error 8.4, limit 8)
+
+      Timeline of range in drive.csv
+        time  source  driver sees
+           0     151       150 km
+           1   149.8       145 km  holds through 6 plain changes
+           8   144.2       140 km  holds through 1 plain change
+          10   153.4       150 km
+
+      """
+    expect run_command("--trials span.json drive.csv") == CommandResult { stdout: expected }
+  })
+}

@@ -3,6 +3,7 @@ import json { Json }
 import ./amount { Distance, millionth }
 import ./display { Display, Rounding }
 import ./grid { Band, Grid }
+import ./safety { Safety, Span }
 import ./sweep
 import ./trace { time_column }
 
@@ -12,6 +13,7 @@ pub type Readout {
   pub readonly unit: Text,
   pub readonly display: Display,
   pub readonly amounts: List<Distance>,
+  pub readonly safety: Safety? = none,  // This is only worked out for `--safe`.
 }
   claim sweep.rises_from_zero(@amounts)
 
@@ -99,7 +101,12 @@ fn listed_amounts(listed: [Number]) -> List<Distance> {
   amounts
 }
 
-fn read_readout(entry: ReadoutEntry) -> Readout {
+fn read_span(entry: ReadoutEntry) -> Span {
+  some(some(span)) = entry.span else fail Invalid { message: "--safe needs a \"span\"" }
+  Span { min: span.min.units * millionth, max: span.max.units * millionth }
+}
+
+fn read_readout(entry: ReadoutEntry, must_be_safe: Bool) -> Readout {
   claim if succeeds {
     result.name == entry.name
       and result.column == (entry.column else entry.name)
@@ -131,16 +138,17 @@ fn read_readout(entry: ReadoutEntry) -> Readout {
     exact_zero: entry.exact_zero,
   }
 
+  safety = if must_be_safe { some(Safety(display, read_span(entry))) } else { none }
   amounts = if entry.hysteresis is some(listed) {
     listed_amounts(listed)
   } else {
     sweep.amounts_for(display.grid)
   }
 
-  Readout { name: entry.name, column, unit: entry.unit, display, amounts }
+  Readout { name: entry.name, column, unit: entry.unit, display, amounts, safety }
 }
 
-pub fn parse(source: [u8]) -> List<Readout> {
+pub fn parse(source: [u8], must_be_safe: Bool = false) -> List<Readout> {
   // Strictly, so that a misspelled limit isn't skipped.
   file = json.decode_strict<RulesFile>(source) catch e { fail Invalid { message: "{e}" } }
   if file.readouts.is_empty() { fail Invalid { message: "there are no readouts" } }
@@ -152,7 +160,10 @@ pub fn parse(source: [u8]) -> List<Readout> {
     }
 
     names.add(entry.name)
-    readout = read_readout(entry) catch e { fail Invalid { message: "{entry.name}: {e.message}" } }
+    readout = read_readout(entry, must_be_safe) catch e {
+      fail Invalid { message: "{entry.name}: {e.message}" }
+    }
+
     readouts.push(readout)
   }
 

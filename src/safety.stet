@@ -11,6 +11,12 @@ pub data Span { min: Source, max: Source } where min < max
 
 pub fn Span.has(self, source: Source) -> Bool { @min <= source <= @max }
 
+pub spec fn Span.has_all(self, drive: [Source]) -> Bool {
+  every source in drive { @has(source) }
+}
+
+pub fn Span.text(self) -> Text { "{amount.text(@min)} to {amount.text(@max)}" }
+
 fn Span.mirrored(self) -> Span { Span { min: -@max, max: -@min } }
 
 // The largest safe amount, to the billionth. It's -1 if 0 isn't safe, and stops at a billion.

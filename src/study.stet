@@ -2,6 +2,7 @@
 import ./amount { Distance }
 import ./grid { Shown }
 import ./rules { Readout }
+import ./safety { Span }
 import ./trace { Trace }
 import ./tuning { Breach, Drive, Outcome, Tuning }
 
@@ -16,6 +17,7 @@ pub type Study {
   claim @tuning == tuning.tune(@readout.display, @drives, @readout.amounts)
 
 pub data NoSamples { column: Text }
+pub data OutsideSpan { message: Text }
 
 // Whether the drives are the samples in this readout's column of `traces`.
 pub spec fn Study.is_of(self, traces: [Trace]) -> Bool {
@@ -23,14 +25,34 @@ pub spec fn Study.is_of(self, traces: [Trace]) -> Bool {
     and every i, trace in traces { @drives[i] == trace.series(@readout.column).sources }
 }
 
+// What's safe in the span says nothing about a drive that leaves it.
+fn check_span(readout: Readout, span: Span, traces: [Trace]) {
+  claim succeeds == every trace in traces { span.has_all(trace.series(readout.column).sources) }
+
+  for trace in traces {
+    series = trace.series(readout.column)
+    at = series.sources.find_where(source => not span.has(source)) else continue
+    fail OutsideSpan {
+      message: "{trace.name}: line {trace.rows[series.rows[at]].line}: {readout.name}:"
+        + " {amount.text(series.sources[at])} is outside its span, {span.text()}",
+    }
+  }
+}
+
 pub fn Study.new(readout: Readout, traces: [Trace]) -> Study {
-  claim fails == every trace in traces { trace.series(readout.column).sources.is_empty() }
+  claim fails
+    == ((every trace in traces { trace.series(readout.column).sources.is_empty() })
+      or (readout.safety is some(safety) and any trace in traces {
+        not safety.span.has_all(trace.series(readout.column).sources)
+      }))
+
   claim if succeeds { result.readout == readout and result.is_of(traces) }
 
   drives = traces.map(trace => trace.series(readout.column).sources)
 
   // Otherwise a misspelled column would pass with any settings.
   if drives.all(drive => drive.is_empty()) { fail NoSamples { column: readout.column } }
+  if readout.safety is some(safety) { check_span(readout, safety.span, traces) }
 
   tuned = tuning.tune(readout.display, drives, readout.amounts)
   Study { readout, drives, tuning: tuned }
