@@ -23,7 +23,7 @@ spec fn is_row(cells: [Text], study: Study, trace: Trace, drive: Size, sample: I
     }
 }
 
-// `shown` is left blank for a readout that has no passing setting.
+// `shown` is left blank for a readout that has no recommended setting.
 fn write_drive(edit writer: csv.Writer, study: Study, traces: [Trace], drive: Size) {
   proved require study.is_of(traces) and drive < traces.size
 

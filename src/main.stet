@@ -116,7 +116,7 @@ fn report(studies: [Study], traces: [Trace], lists_trials: Bool) -> Text {
   sections.join("\n")
 }
 
-// Returns whether every readout has a setting that passes.
+// Returns whether every readout has a setting to use.
 fn run(options: Options) -> Bool {
   readouts = read_rules(options.rules, options.safe)
   columns = readouts.map(readout => readout.column)
@@ -133,12 +133,12 @@ fn run(options: Options) -> Bool {
     fail Failure.write_failed("the report is incomplete: {e.reason}")
   }
 
-  studies.all(study => study.tuning.best is not none)
+  studies.all(study => study.advice() is not none)
 }
 
 fn main() -> u8 {
   options = cli.read<Options>("steady-digits") catch e { return cli.report(e) }
-  all_pass = run(options) catch failure {
+  all_advised = run(options) catch failure {
     (code, message) = match failure {
       :bad_input(message) => (u8(2), message)
       :write_failed(message) => (u8(3), message)
@@ -147,5 +147,5 @@ fn main() -> u8 {
     return io.report(code, "steady-digits: {system.unquoted_line(message)}")
   }
 
-  if all_pass { 0 } else { 1 }
+  if all_advised { 0 } else { 1 }
 }

@@ -522,3 +522,86 @@ test "without --safe, a span changes nothing, even if the samples leave it" with
     expect run_command("--trials span.json drive.csv") == CommandResult { stdout: expected }
   })
 }
+
+test "--safe recommends the steadiest safe amount, and the timeline and CSV use it" with scenarios {
+  with_tool(() => {
+    write_file("span.json", spanned_rules)
+    write_file("drive.csv", near_150)
+    expected = """
+      range (never overstates): use hysteresis 2 km
+                        hysteresis  reversals  changes  worst error
+        plain                    0          7       10          4.9
+        steadiest              2.9          1        3          7.6
+        steadiest safe           2          3        5          6.7
+        Tried 5 amounts on 11 samples, and 4 passed.
+        The least that fails is 4: it shows 145 for 153.4 at drive.csv:12 (error 8.4, limit 8).
+
+      Trials of range
+        hysteresis  reversals  changes  worst error
+                 0          7       10          4.9
+                 1          5        7          5.6
+                 2          3        5          6.7  steadiest safe
+               2.9          1        3          7.6  not safe
+                 4          -        -            -  rejected: shows 145 for 153.4 at drive.csv:12 (error 8.4, limit 8)
+
+      Timeline of range in drive.csv
+        time  source  driver sees
+           0     151       150 km
+           1   149.8       145 km  holds through 4 plain changes
+           6   152.6       150 km
+           7   149.9       145 km
+           8   144.2       140 km  holds through 1 plain change
+          10   153.4       150 km
+
+      """
+    expect run_command("--safe --trials span.json drive.csv --csv out.csv")
+      == CommandResult { stdout: expected }
+    expect (read_file("out.csv") else "").contains("range,drive.csv,6,152.6,150,150\n")
+  })
+}
+
+test "--safe recommends nothing if nothing is safe, or nothing passes" with scenarios {
+  with_tool(() => {
+    write_file(
+      "tight.json",
+      `
+        {"readouts": [{
+          "name": "range", "rounding": "never_overstate", "max_error": 3,
+          "span": {"min": 0, "max": 800},
+          "steps": [{"step": 1}, {"from": 100, "step": 5}], "hysteresis": [1]
+        }, {
+          "name": "fuel", "column": "range", "rounding": "never_overstate", "max_error": 3,
+          "span": {"min": 0, "max": 99},
+          "steps": [{"step": 10}, {"from": 100, "step": 20}], "hysteresis": [1]
+        }]}
+        `,
+    )
+    write_file("drive.csv", "time,range\n0,50.2\n1,49.9\n2,50.4\n")
+    expected = """
+      range (never overstates): NO SETTING IS SAFE
+                   hysteresis  reversals  changes  worst error
+        plain               0          1        2          0.9
+        steadiest           1          0        1          1.4
+        Tried 2 amounts on 3 samples, and 2 passed.
+
+      fuel (never overstates): NO SETTING PASSES
+        Tried 2 amounts on 3 samples, and 0 passed.
+        Even plain rounding shows 40 for 49.9 at drive.csv:3 (error 9.9, limit 3).
+        Use finer steps there, or a looser limit.
+
+      Trials of range
+        hysteresis  reversals  changes  worst error
+                 0          1        2          0.9  not safe
+                 1          0        1          1.4  not safe
+
+      Trials of fuel
+        hysteresis  reversals  changes  worst error
+                 0          -        -            -  rejected: shows 40 for 49.9 at drive.csv:3 (error 9.9, limit 3)
+                 1          -        -            -  rejected: shows 40 for 49.9 at drive.csv:3 (error 9.9, limit 3)
+
+      """
+    expect run_command("--safe --trials tight.json drive.csv --csv out.csv")
+      == CommandResult { exit_code: 1, stdout: expected }
+    expect (read_file("out.csv") else "").contains("range,drive.csv,0,50.2,50,\n")
+  })
+}

@@ -3,7 +3,7 @@ import json { Json }
 import ./amount { Distance, millionth }
 import ./display { Display, Rounding }
 import ./grid { Band, Grid }
-import ./safety { Safety, Span }
+import ./safety { Safety, Span, up_to }
 import ./sweep
 import ./trace { time_column }
 
@@ -141,6 +141,8 @@ fn read_readout(entry: ReadoutEntry, must_be_safe: Bool) -> Readout {
   safety = if must_be_safe { some(Safety(display, read_span(entry))) } else { none }
   amounts = if entry.hysteresis is some(listed) {
     listed_amounts(listed)
+  } else if safety is some(found) and up_to(found.margin) is :amount(most) {
+    sweep.including(sweep.amounts_for(display.grid), most)
   } else {
     sweep.amounts_for(display.grid)
   }

@@ -114,3 +114,22 @@ test "a span of any other shape is refused by name" {
     )
   ).starts_with(`"readouts[0].span`)
 }
+
+// Returns the amounts that are only tried with `--safe`.
+fn added_by_safe(fields: Str) -> List<Text> {
+  source = file_with(`"rounding": "nearest", "span": {"min": -4, "max": 6}, ` + fields)
+  usual = parse(source)[0].amounts
+  safe = parse(source, must_be_safe: true)[0].amounts
+  added = safe.filter(each => not usual.has(each))
+  expect safe == (usual + added).sorted()
+  added.map(each => amount.text(each))
+}
+
+test "without a list, --safe also tries the largest safe amount, once" {
+  expect added_by_safe(`"max_error": 0.6, "steps": [{"step": 0.25}]`) == ["0.475"]
+  expect added_by_safe(`"max_error": 0.6, "steps": [{"step": 0.5}]`).is_empty()
+  expect added_by_safe(`"max_error": 0.6, "steps": [{"step": 0.25}], "hysteresis": []`).is_empty()
+
+  // With these limits no amount is safe, or any is.
+  expect added_by_safe(`"steps": [{"step": 1}], "max_error": ` + each("0.1", "10")).is_empty()
+}

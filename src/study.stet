@@ -4,7 +4,7 @@ import ./grid { Shown }
 import ./rules { Readout }
 import ./safety { Span }
 import ./trace { Trace }
-import ./tuning { Breach, Drive, Outcome, Tuning }
+import ./tuning { Breach, Choice, Drive, Outcome, Tuning }
 
 // There's a drive for each trace, in the same order. It's empty if the trace has no samples for
 // this readout.
@@ -88,12 +88,18 @@ pub fn Study.least_rejected(self) -> (Distance, Breach)? {
   none
 }
 
-// Returns what the driver sees at each sample of one drive, or none if no setting passes.
+// Returns the setting to use: the steadiest that passes, and with `--safe`, that's also safe.
+pub fn Study.advice(self) -> Choice? {
+  safety = @readout.safety else return @tuning.best
+  tuning.steadiest(@tuning.trials, safety.margin)
+}
+
+// Returns what the driver sees at each sample of one drive, or none if there's no setting to use.
 pub fn Study.timeline(self, drive: Size) -> List<Shown>? {
   require drive < @drives.size
 
-  claim (result is none) == (@tuning.best is none)
-  claim if @tuning.best is some(best) {
+  claim (result is none) == (@advice() is none)
+  claim if @advice() is some(best) {
     result == @readout.display.replay(@drives[drive], best.hysteresis)
   }
 
@@ -105,7 +111,7 @@ pub fn Study.timeline(self, drive: Size) -> List<Shown>? {
     }
   }
 
-  best = try @tuning.best
+  best = try @advice()
   @readout.display.replay(@drives[drive], best.hysteresis)
 }
 

@@ -74,12 +74,13 @@ fn coverage(study: Study, traces: [Trace]) -> Text {
 const advice = "use hysteresis "
 
 fn verdict(study: Study) -> Text {
-  claim result.starts_with(advice) == (study.tuning.best is not none)
-  claim if study.tuning.best is some(best) {
+  claim result.starts_with(advice) == (study.advice() is not none)
+  claim if study.advice() is some(best) {
     spells_with_unit(result.bytes[advice.size..], best.hysteresis, study)
   }
 
-  best = study.tuning.best else return "NO SETTING PASSES"
+  if study.tuning.best is none { return "NO SETTING PASSES" }
+  best = study.advice() else return "NO SETTING IS SAFE"
   advice + with_unit(amount.text(best.hysteresis), study)
 }
 
@@ -104,11 +105,15 @@ pub fn text(study: Study, traces: [Trace]) -> Text {
   }
 
   :passed(plain_score) = plain else panic("hysteresis never makes an error smaller")
-  rows: List<List<Text>> = [
+  var rows: List<List<Text>> = [
     [""] + score_headings,
     ["plain"] + score_cells(0, plain_score),
     ["steadiest"] + score_cells(best.hysteresis, best.score),
   ]
+  if study.readout.safety is not none and study.advice() is some(safe) {
+    rows.push(["steadiest safe"] + score_cells(safe.hysteresis, safe.score))
+  }
+
   var summary = headline(study)
     + indented_table(rows, [:left, :right, :right, :right, :right])
     + coverage(study, traces)
@@ -120,15 +125,24 @@ pub fn text(study: Study, traces: [Trace]) -> Text {
   summary
 }
 
+// The remark beside an amount that passed.
+fn mark(study: Study, hysteresis: Int, advised: Int?) -> Text? {
+  safety = study.readout.safety else return if advised == hysteresis { "steadiest" } else { none }
+  if advised == hysteresis { return "steadiest safe" }
+  if hysteresis > safety.margin { "not safe" } else { none }
+}
+
 // Lists every amount that was tried, to show what a little more or less would do.
 pub fn trials_text(study: Study, traces: [Trace]) -> Text {
   proved require study.is_of(traces)
 
   var rows: List<List<Text>> = [score_headings]
+  advised = study.advice()?.hysteresis
   for trial in study.tuning.trials {
-    is_best = study.tuning.best?.hysteresis == trial.hysteresis
     rows.push(match trial.outcome {
-      :passed(score) if is_best => score_cells(trial.hysteresis, score) + ["steadiest"]
+      :passed(score) if mark(study, trial.hysteresis, advised) is some(remark) => {
+        score_cells(trial.hysteresis, score) + [remark]
+      }
       :passed(score) => score_cells(trial.hysteresis, score)
       :rejected(breach) => {
         reason = "rejected: {breach_text(breach, study, traces)}"

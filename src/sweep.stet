@@ -35,3 +35,15 @@ pub fn amounts_for(grid: Grid) -> List<Distance> {
   amounts.push(loosest)
   amounts
 }
+
+// Puts one more amount in its place, unless it's there already.
+pub fn including(amounts: [Distance], extra: Distance) -> List<Distance> {
+  claim if rises_from_zero(amounts) { rises_from_zero(result) }
+  claim every tried: Distance { result.has(tried) == (amounts.has(tried) or tried == extra) }
+
+  var all = copy amounts
+  all.push(extra)
+  all.sort()
+  all.dedup()
+  all
+}

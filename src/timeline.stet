@@ -1,4 +1,4 @@
-// What the driver would see with the steadiest setting.
+// What the driver would see with the recommended setting.
 import ./amount { spells }
 import ./grid { Shown }
 import ./study { Study }
@@ -42,11 +42,11 @@ spec fn is_row(cells: [Text], study: Study, trace: Trace, timeline: [Shown], sam
 }
 
 // Lists each change of the digits in one trace. Returns none if there's nothing to show, because no
-// setting passes or the trace has no samples for this readout.
+// setting is recommended or the trace has no samples for this readout.
 pub fn text(study: Study, traces: [Trace], drive: Size) -> Text? {
   proved require study.is_of(traces) and drive < traces.size
 
-  claim (result is none) == (study.tuning.best is none or study.drives[drive].is_empty())
+  claim (result is none) == (study.advice() is none or study.drives[drive].is_empty())
 
   claim if result is some(section) {
     any summary.indented_table(_, _) returned table { section.ends_with(table) }

@@ -1,5 +1,5 @@
 // Tries amounts of hysteresis on recorded drives, and picks the steadiest that passes.
-import ./amount { Distance, Source }
+import ./amount { Distance, Source, largest }
 import ./display { Display, turns_back }
 import ./grid { Shown }
 
@@ -157,22 +157,28 @@ pub fn judge(display: Display, drives: [Drive], hysteresis: Distance) -> Outcome
 // Lag is only worth having where it stops flicker, so the number of changes decides nothing.
 fn rank(hysteresis: Distance, score: Score) -> (Int, Int) { (score.reversals, hysteresis) }
 
-fn steadiest(trials: [Trial]) -> Choice? {
-  claim (result is none) == every trial in trials { trial.outcome is :rejected(_) }
+// Only the amounts up to `most` count.
+pub fn steadiest(trials: [Trial], most: Int) -> Choice? {
+  claim (result is none)
+    == every trial in trials { trial.hysteresis > most or trial.outcome is :rejected(_) }
+
   claim if result is some(best) {
-    any trial in trials {
+    best.hysteresis <= most and any trial in trials {
       trial.hysteresis == best.hysteresis and trial.outcome == :passed(best.score)
     }
   }
 
   claim if result is some(best) {
     every trial in trials {
-      if trial.outcome is :passed(score) { is_no_worse(best, trial.hysteresis, score) }
+      if trial.hysteresis <= most and trial.outcome is :passed(score) {
+        is_no_worse(best, trial.hysteresis, score)
+      }
     }
   }
 
   var best: Choice? = none
   for trial in trials {
+    if trial.hysteresis > most { continue }
     :passed(score) = trial.outcome else continue
     if best is some(leader)
         and rank(leader.hysteresis, leader.score) <= rank(trial.hysteresis, score) {
@@ -185,7 +191,7 @@ fn steadiest(trials: [Trial]) -> Choice? {
   best
 }
 
-spec fn is_no_worse(best: Choice, hysteresis: Int, score: Score) -> Bool {
+pub spec fn is_no_worse(best: Choice, hysteresis: Int, score: Score) -> Bool {
   if best.score.reversals != score.reversals { return best.score.reversals < score.reversals }
   best.hysteresis <= hysteresis
 }
@@ -223,6 +229,6 @@ pub fn tune(display: Display, drives: [Drive], amounts: [Distance]) -> Tuning {
 
   trials =
     amounts.map(hysteresis => Trial { hysteresis, outcome: judge(display, drives, hysteresis) })
-  best = steadiest(trials)
+  best = steadiest(trials, largest)
   Tuning { trials, best }
 }
