@@ -33,7 +33,7 @@ pub spec fn Grid.has(self, value: Int) -> Bool {
   any i in 0..@bands.size { @is_in_band(value, i) and value.abs() % @bands[i].step == 0 }
 }
 
-fn Grid.band_index(self, value: Shown) -> Size {
+pub fn Grid.band_index(self, value: Shown) -> Size {
   claim @is_in_band(value, result)
   claim every i in 0..@bands.size {
     if @is_in_band(value, i) { i == result }

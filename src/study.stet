@@ -88,6 +88,17 @@ pub fn Study.least_rejected(self) -> (Distance, Breach)? {
   none
 }
 
+// Counts the samples whose size is in each of the grid's bands.
+pub fn Study.samples_by_band(self) -> List<Int> {
+  grid = @readout.display.grid
+  var counts = List.filled(grid.bands.size, 0)
+  for drive in @drives {
+    for source in drive { counts[grid.band_index(source)] += 1 }
+  }
+
+  counts
+}
+
 // Returns the setting to use: the steadiest that passes, and with `--safe`, that's also safe.
 pub fn Study.advice(self) -> Choice? {
   safety = @readout.safety else return @tuning.best

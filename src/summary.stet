@@ -2,6 +2,7 @@
 import printf
 import unicode
 import ./amount
+import ./safety { Margin, up_to }
 import ./study { Study }
 import ./trace { Trace }
 import ./tuning { Breach, Score }
@@ -71,6 +72,42 @@ fn coverage(study: Study, traces: [Trace]) -> Text {
   text
 }
 
+fn safe_amounts(margin: Margin) -> Text {
+  match up_to(margin) {
+    :no_amount => "no amount"
+    :amount(most) => "up to {amount.text(most)}"
+    :any_amount => "any amount"
+  }
+}
+
+fn safe_cell(margin: Margin) -> Text {
+  match up_to(margin) {
+    :no_amount => "none"
+    :amount(most) => amount.text(most)
+    :any_amount => "any"
+  }
+}
+
+// Says how much is safe, and what each step allows. It's empty without `--safe`.
+fn safety_text(study: Study) -> Text {
+  safety = study.readout.safety else return ""
+  samples = study.samples_by_band()
+  var rows: List<List<Text>> = [["from", "step", "limit", "samples", "safe up to"]]
+  for row in safety.bands {
+    band = study.readout.display.grid.bands[row.index]
+    rows.push([
+      amount.text(band.from),
+      amount.text(band.step),
+      amount.text(band.max_error),
+      "{samples[row.index]}",
+      safe_cell(row.margin),
+    ])
+  }
+
+  line("  Safe for sources from {safety.span.text()}: {safe_amounts(safety.margin)}.")
+    + indented_table(rows, [:right, :right, :right, :right, :right])
+}
+
 const advice = "use hysteresis "
 
 fn verdict(study: Study) -> Text {
@@ -102,6 +139,7 @@ pub fn text(study: Study, traces: [Trace]) -> Text {
       + coverage(study, traces)
       + line("  Even plain rounding {breach_text(breach, study, traces)}.")
       + line("  Use finer steps there, or a looser limit.")
+      + safety_text(study)
   }
 
   :passed(plain_score) = plain else panic("hysteresis never makes an error smaller")
@@ -122,7 +160,7 @@ pub fn text(study: Study, traces: [Trace]) -> Text {
     summary += line("  The least that fails is {least}: it {breach_text(breach, study, traces)}.")
   }
 
-  summary
+  summary + safety_text(study)
 }
 
 // The remark beside an amount that passed.
