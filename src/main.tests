@@ -435,10 +435,12 @@ test "whatever fails, the CSV is the old one or the new one" with scenarios {
 }
 
 test "the report and the CSV agree with the slow model" (plan: rehearsal.Plan) with scenarios {
-  expected = Rehearsal(plan)
+  is_safe = each(false, true)
+  expected = Rehearsal(plan, is_safe)
   with_tool(() => {
     write_file("drawn.json", expected.rules_file())
     var command = "--trials --csv out.csv drawn.json"
+    if is_safe { command += " --safe" }
     for (name, text) in expected.trace_files() {
       write_file(name, text)
       command += " {name}"

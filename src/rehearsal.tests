@@ -17,6 +17,7 @@ pub data ReadoutPlan {
   exact_zero: Bool,
   is_loose: Bool,  // Most drawn limits reject everything, so this adds room for a whole step.
   listed: List<small.Hysteresis>,
+  room: (small.Hysteresis, small.Hysteresis),  // How far the span goes below and above the samples.
 } where listed.size <= 5
 
 // A move of none is a blank cell.
@@ -35,13 +36,24 @@ data ModelReadout {
   drives: List<List<Sample>>,
   trials: List<Trial>,
   best: Choice?,
+  span: (Int, Int),
+  safety: List<StepSafety>?,  // This is none without `--safe`.
 }
+
+// What's safe is counted in 32nds of a unit, and `most` is the last even one that is: see
+// `safe_text`. It's -2 if 0 isn't safe.
+data StepSafety { band: Band, most: Int }
+
+const per_quarter = 8
+
+// This is so much more than any span that the digits are never moved by an amount.
+const endless = 256 * per_quarter
 
 pub type Rehearsal { readouts: List<ModelReadout>, row_counts: List<Int> }
 
 // A trace needs a sample of some readout, and a readout needs one in some trace. So range has one
 // in each trace's first row, and speed in the first trace's.
-pub fn Rehearsal.new(plan: Plan) -> Rehearsal {
+pub fn Rehearsal.new(plan: Plan, is_safe: Bool) -> Rehearsal {
   traces = [plan.first] + plan.rest
   var ranges = List<List<Sample>>(), speeds = List<List<Sample>>()
   for index, trace in traces {
@@ -52,8 +64,8 @@ pub fn Rehearsal.new(plan: Plan) -> Rehearsal {
 
   Rehearsal {
     readouts: [
-      model_readout("range", "km", plan.range, ranges),
-      model_readout("speed", "", plan.speed, speeds),
+      model_readout("range", "km", plan.range, ranges, is_safe),
+      model_readout("speed", "", plan.speed, speeds, is_safe),
     ],
     row_counts: traces.map(trace => trace.moves.size + 1),
   }
@@ -72,12 +84,20 @@ fn walk(start: Value, moves: [Move?]) -> List<Sample> {
 
 fn sources_of(samples: [Sample]) -> List<Value> { samples.map(sample => sample.source) }
 
-fn model_readout(name: Str, unit: Str, plan: ReadoutPlan, drives: [List<Sample>]) -> ModelReadout {
+fn model_readout(
+  name: Str,
+  unit: Str,
+  plan: ReadoutPlan,
+  drives: [List<Sample>],
+  is_safe: Bool,
+) -> ModelReadout {
   slack = if plan.is_loose { 7 } else { 0 }
   bands = plan.grid.grid().bands.map(band => Band { ..band, max_error: band.max_error + slack })
   display = Display { grid: Grid { bands }, rounding: plan.rounding, exact_zero: plan.exact_zero }
   amounts = List.filled_by(13, i => Distance(i)).filter(each => each == 0 or plan.listed.has(each))
   trials = small.model_trials(display, drives.map(drive => sources_of(drive)), amounts)
+  sources = drives.flat_map(drive => sources_of(drive)).sorted()
+  span = (sources[0] - plan.room.0, sources[sources.size - 1] + plan.room.1 + 1)
   ModelReadout {
     name,
     unit,
@@ -86,7 +106,50 @@ fn model_readout(name: Str, unit: Str, plan: ReadoutPlan, drives: [List<Sample>]
     drives,
     trials,
     best: small.model_choice(trials),
+    span,
+    safety: if is_safe { model_safety(display, span) } else { none },
   }
+}
+
+// Follows every drive of 32nds, so that there are sources between all the amounts that are tried.
+fn model_safety(display: Display, span: (Int, Int)) -> List<StepSafety> {
+  bands = display.grid.bands.map(band => Band {
+    from: band.from * per_quarter,
+    step: band.step * per_quarter,
+    max_error: band.max_error * per_quarter,
+  })
+
+  fine = Display { ..display, grid: Grid { bands } }
+  values = small.values_of(display.grid).map(value => value * per_quarter)
+  sources = List.filled_by((span.1 - span.0) * per_quarter + 1, i => span.0 * per_quarter + i)
+  amounts = List.filled_by(endless / 2 + 1, i => 2 * i)
+  var steps = List<StepSafety>()
+  for index, band in bands {
+    if not sources.any(source => small.band_for(fine.grid, source) == band) { continue }
+    safe_count = amounts.partition_point(hysteresis => {
+      not small.model_broken_bands(fine, values, sources, hysteresis).has(band.from)
+    })
+
+    steps.push(StepSafety { band: display.grid.bands[index], most: 2 * (safe_count - 1) })
+  }
+
+  steps
+}
+
+// Every threshold is a whole number of eighths. So if a safe amount is halfway between two, then
+// every amount short of the next is safe too.
+fn safe_text(most: Int) -> Text {
+  if most < 0 { return "none" }
+  if most == endless { return "any" }
+  if most % 4 == 0 { "{F64(most) / 32}" } else { (F64(most + 2) / 32 - 0.000001).to_fixed(6) }
+}
+
+fn ModelReadout.is_safe(self, hysteresis: Int) -> Bool {
+  (@safety else []).all(step => hysteresis * per_quarter <= step.most)
+}
+
+fn ModelReadout.advice(self) -> Choice? {
+  small.model_choice(@trials.filter(trial => @is_safe(trial.hysteresis)))
 }
 
 fn number(quarters: Int) -> Text { "{F64(quarters) / 4}" }
@@ -113,6 +176,7 @@ fn ModelReadout.rules(self) -> Text {
 
   "\{\"name\": \"{@name}\", \"unit\": \"{@unit}\", \"rounding\": \"{@display.rounding.name}\","
     + " \"exact_zero\": {@display.exact_zero}, \"steps\": [{steps.join(", ")}],"
+    + " \"span\": \{\"min\": {number(@span.0)}, \"max\": {number(@span.1)}},"
     + " \"hysteresis\": [{@listed.map(each => number(each)).join(", ")}]}"
 }
 
@@ -138,7 +202,7 @@ pub fn Rehearsal.trace_files(self) -> List<(Text, Text)> {
 }
 
 pub fn Rehearsal.exit_code(self) -> u8 {
-  if @readouts.any(readout => readout.best is none) { 1 } else { 0 }
+  if @readouts.any(readout => readout.advice() is none) { 1 } else { 0 }
 }
 
 pub fn Rehearsal.csv(self) -> Text {
@@ -146,7 +210,7 @@ pub fn Rehearsal.csv(self) -> Text {
   for readout in @readouts {
     for drive, samples in readout.drives {
       plain = readout.replay(drive, 0)
-      tuned = readout.best.map(best => readout.replay(drive, best.hysteresis))
+      tuned = readout.advice().map(best => readout.replay(drive, best.hysteresis))
       for i, sample in samples {
         shown = if tuned is some(timeline) { readout.digits(timeline[i]) } else { "" }
         text += "{readout.name},{trace_name(drive)},{time_at(drive, sample.row)},"
@@ -184,6 +248,31 @@ fn ModelReadout.coverage(self) -> Text {
   text
 }
 
+fn ModelReadout.safety_text(self) -> Text {
+  steps = @safety else return ""
+  amounts = match safe_text(
+    steps.map(step => step.most).min() else panic("a span has a step")
+  )[..] {
+    "none" => "no amount"
+    "any" => "any amount"
+    most => "up to {most}"
+  }
+
+  var text = "Safe for sources from {number(@span.0)} to {number(@span.1)}: {amounts}.\n"
+    + "from step limit samples safe up to\n"
+  for step in steps {
+    band = step.band
+    samples = @drives.sum(drive => {
+      drive.count(sample => small.band_for(@display.grid, sample.source) == band)
+    })
+
+    text += "{number(band.from)} {number(band.step)} {number(band.max_error)} {samples}"
+      + " {safe_text(step.most)}\n"
+  }
+
+  text
+}
+
 fn ModelReadout.summary(self) -> Text {
   title = "{@name} ({@display.rounding.description})"
   plain = match @trials[0].outcome {
@@ -200,10 +289,19 @@ fn ModelReadout.summary(self) -> Text {
     "The least that fails is {number(trial.hysteresis)}: it {@breach_text(breach)}.\n"
   })
 
-  "{title}: use hysteresis {number(best.hysteresis)} {@unit}\n"
+  var verdict = "NO SETTING IS SAFE", safe_row = ""
+  if @advice() is some(advice) {
+    verdict = "use hysteresis {number(advice.hysteresis)} {@unit}"
+    if @safety is not none {
+      safe_row = "steadiest safe {score_text(advice.hysteresis, advice.score)}\n"
+    }
+  }
+
+  "{title}: {verdict}\n"
     + "hysteresis reversals changes worst error\n"
     + "plain {score_text(0, plain)}\n"
     + "steadiest {score_text(best.hysteresis, best.score)}\n"
+    + safe_row
     + @coverage()
     + failures.first_items(1).join("")
 }
@@ -211,7 +309,11 @@ fn ModelReadout.summary(self) -> Text {
 fn ModelReadout.trials_text(self) -> Text {
   var text = "Trials of {@name}\nhysteresis reversals changes worst error\n"
   for trial in @trials {
-    mark = if @best?.hysteresis == trial.hysteresis { "steadiest" } else { "" }
+    var mark = if @is_safe(trial.hysteresis) { "" } else { "not safe" }
+    if @advice()?.hysteresis == trial.hysteresis {
+      mark = if @safety is none { "steadiest" } else { "steadiest safe" }
+    }
+
     text += match trial.outcome {
       :passed(score) => "{score_text(trial.hysteresis, score)} {mark}\n"
       :rejected(breach) => "{number(trial.hysteresis)} - - - rejected: {@breach_text(breach)}\n"
@@ -222,7 +324,7 @@ fn ModelReadout.trials_text(self) -> Text {
 }
 
 fn ModelReadout.timeline(self, drive: Size) -> Text? {
-  best = try @best
+  best = try @advice()
   if @drives[drive].is_empty() { return none }
 
   shown = @replay(drive, best.hysteresis)
@@ -245,7 +347,7 @@ fn ModelReadout.timeline(self, drive: Size) -> Text? {
 
 // Returns the report with `--trials`, without the spaces that line it up.
 pub fn Rehearsal.report(self) -> Text {
-  var sections = @readouts.map(readout => readout.summary())
+  var sections = @readouts.map(readout => readout.summary() + readout.safety_text())
   sections += @readouts.map(readout => readout.trials_text())
   for readout in @readouts {
     for drive in 0..readout.drives.size {
