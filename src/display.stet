@@ -44,7 +44,7 @@ pub fn Display.threshold(self, gap: Gap) -> Int {
 
   claim every target: Target { (@round(target) <= gap.below) == (target < result) }
 
-  width = gap.above - gap.below
+  width = gap.width()
   gap.below + match @rounding {
     :never_overstate => width
     :nearest => if gap.below < 0 { width / 2 + 1 } else { (width + 1) / 2 }
@@ -143,7 +143,7 @@ pub fn Display.breaks_limit(self, shown: Shown, source: Source) -> Bool {
   (shown - source).abs() > @grid.band_of(source).max_error
 }
 
-proof fn rounding_keeps_order(display: Display, low: Target, high: Target) {
+pub proof fn rounding_keeps_order(display: Display, low: Target, high: Target) {
   claim if low <= high { display.round(low) <= display.round(high) }
 }
 

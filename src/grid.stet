@@ -123,6 +123,10 @@ pub fn Grid.round_to_nearest(self, target: Target) -> Shown {
 // Two neighboring values of a grid. They're a step apart, or less where the next band cuts in.
 pub data Gap { below: Shown, above: Shown }
 
+pub fn Gap.width(self) -> Int { @above - @below }
+
+fn Gap.mirrored(self) -> Gap { Gap { below: -@above, above: -@below } }
+
 pub spec fn Grid.has_gap(self, gap: Gap) -> Bool {
   gap.below < gap.above and @has(gap.below) and @has(gap.above) and every value: Int {
     if @has(value) { value <= gap.below or value >= gap.above }
@@ -143,7 +147,12 @@ fn Grid.gap_in_band(self, index: Size, size: Int) -> Gap? {
   require index < @bands.size and @bands[index].from <= size <= 2 * largest
 
   claim (result is not none) == @is_in_band(size, index)
-  claim if result is some(gap) { @has_gap(gap) and gap.below <= size < gap.above }
+  claim if result is some(gap) { @has_gap(gap) and 0 <= gap.below <= size < gap.above }
+  claim if result is some(gap) and size % @bands[index].step == 0 { gap.below == size }
+  claim if result is some(gap) {
+    gap.width() <= @bands[index].step
+      and (gap.width() == @bands[index].step or not @is_in_band(gap.above, index))
+  }
 
   step = @bands[index].step
   below = size - size % step
@@ -154,8 +163,69 @@ fn Grid.gap_in_band(self, index: Size, size: Int) -> Gap? {
 
 // Of two gaps that are equally wide, one below zero counts as wider. A tie in it rounds down.
 pub spec fn Gap.is_as_wide_as(self, other: Gap) -> Bool {
-  @above - @below > other.above - other.below
-    or (@above - @below == other.above - other.below and (@below < 0 or other.below >= 0))
+  @width() > other.width() or (@width() == other.width() and (@below < 0 or other.below >= 0))
+}
+
+// Only a band's outermost gap can be short. So of its gaps above zero that start at `low` or more,
+// the first is as wide as any.
+fn Grid.first_gap_above_zero(self, index: Size, low: Target) -> Gap? {
+  require index < @bands.size and low <= largest
+
+  claim if result is some(first) { @has_gap(first) }
+  claim every gap: Gap {
+    if @has_gap(gap) and max(low, 0) <= gap.below <= largest and @is_in_band(gap.below, index) {
+      result is some(first) and low <= first.below <= gap.below and first.is_as_wide_as(gap)
+    }
+  }
+
+  band = @bands[index]
+  prove every gap: Gap {
+    if @has_gap(gap) and 0 <= gap.below <= largest and @is_in_band(gap.below, index) {
+      gap.width() <= band.step and gap.below % band.step == 0
+    }
+  } by {
+    gap_is_within_a_step(self, index, gap)
+  }
+
+  @gap_in_band(index, max(low, band.from).round_up(band.step))
+}
+
+// And of its gaps below zero that start at `high` or less, the last is.
+fn Grid.last_gap_below_zero(self, index: Size, high: Target) -> Gap? {
+  require index < @bands.size
+
+  claim if result is some(last) { @has_gap(last) }
+  claim every gap: Gap {
+    if @has_gap(gap)
+        and -2 * largest <= gap.below <= min(high, -1)
+        and @is_in_band(gap.above, index) {
+      result is some(last) and gap.below <= last.below <= high and last.is_as_wide_as(gap)
+    }
+  }
+
+  prove every gap: Gap {
+    if @has_gap(gap) and -2 * largest <= gap.below < 0 and @is_in_band(gap.above, index) {
+      gap.above <= 0
+        and @has_gap(gap.mirrored())
+        and gap.width() <= @bands[index].step
+        and @is_in_band(gap.below + 1, index)
+    }
+  } by {
+    prove @has(0)
+    gaps_mirror(self, gap)
+    gap_is_within_a_step(self, index, gap.mirrored())
+  }
+
+  outward = try @gap_in_band(index, max(-high - 1, @bands[index].from))
+  proof gaps_mirror(self, outward)
+  outward.mirrored()
+}
+
+fn wider(so_far: Gap?, candidate: Gap?, low: Int, high: Int) -> Gap? {
+  gap = candidate else return so_far
+  if not (low <= gap.below <= high) { return so_far }
+  widest = so_far else return gap
+  if (widest.width(), widest.below < 0) >= (gap.width(), gap.below < 0) { widest } else { gap }
 }
 
 // Returns the widest gap that starts from `low` to `high`, however many there are.
@@ -169,17 +239,47 @@ pub fn Grid.widest_gap(self, low: Target, high: Target) -> Gap? {
     }
   }
 
-  // Only a band's outermost gap can be short. So on each side, the one nearest zero is enough.
-  var gaps = List<Gap>()
-  for index, band in @bands {
-    if @gap_in_band(index, max(low, band.from).round_up(band.step)) is some(gap) { gaps.push(gap) }
-    if @gap_in_band(index, max(-high - 1, band.from)) is some(mirror) {
-      gaps.push(Gap { below: -mirror.above, above: -mirror.below })
+  var found: Gap? = none
+  for index in 0..@bands.size {
+    invariant if found is some(widest) { @has_gap(widest) and low <= widest.below <= high }
+    invariant every gap: Gap {
+      if @has_gap(gap) and low <= gap.below <= high and @band_index(gap.inner_end()) < index {
+        found is some(widest) and widest.is_as_wide_as(gap)
+      }
     }
+
+    found = wider(found, @first_gap_above_zero(index, low), low, high)
+    found = wider(found, @last_gap_below_zero(index, high), low, high)
   }
 
-  gaps.retain(gap => low <= gap.below <= high)
-  gaps.max_by(gap => (gap.above - gap.below, gap.below < 0))
+  found
+}
+
+pub proof fn rounding_stays_near(grid: Grid, target: Target) {
+  claim grid.round_down(target) >= target - largest
+}
+
+spec fn Gap.inner_end(self) -> Shown {
+  if @below < 0 { @above } else { @below }
+}
+
+proof fn gaps_mirror(grid: Grid, gap: Gap) {
+  require grid.has_gap(gap)
+
+  claim grid.has_gap(gap.mirrored())
+
+  prove every value: Int {
+    if grid.has(value) and -3 * largest <= value <= 3 * largest { grid.has(-value) }
+  }
+}
+
+proof fn gap_is_within_a_step(grid: Grid, index: Size, gap: Gap) {
+  require grid.has_gap(gap) and 0 <= gap.below <= 2 * largest and grid.is_in_band(gap.below, index)
+
+  claim gap.width() <= grid.bands[index].step and gap.below % grid.bands[index].step == 0
+  claim grid.is_in_band(gap.above - 1, index)
+
+  prove grid.gap_in_band(index, gap.below) == gap
 }
 
 pub fn Grid.text(self, shown: Shown) -> Text {

@@ -118,6 +118,10 @@ fn report(studies: [Study], traces: [Trace], lists_trials: Bool) -> Text {
 
 // Returns whether every readout has a setting to use.
 fn run(options: Options) -> Bool {
+  claim before report(reported, _, _) {
+    every study in reported { (study.readout.safety is not none) == options.safe }
+  }
+
   readouts = read_rules(options.rules, options.safe)
   columns = readouts.map(readout => readout.column)
   traces = options.traces.map(file => read_trace(file, columns))

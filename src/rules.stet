@@ -16,6 +16,7 @@ pub type Readout {
   pub readonly safety: Safety? = none,  // This is only worked out for `--safe`.
 }
   claim sweep.rises_from_zero(@amounts)
+  claim if @safety is some(safety) { safety.is_of(@display) }
 
 pub data Invalid { message: Text }
 
@@ -125,6 +126,17 @@ fn read_readout(entry: ReadoutEntry, must_be_safe: Bool) -> Readout {
     result.amounts == listed_amounts(listed)
   }
 
+  claim if succeeds { (result.safety is not none) == must_be_safe }
+  claim if succeeds and result.safety is some(found) {
+    entry.span is some(some(written))
+      and found.span.min == written.min.units * millionth
+      and found.span.max == written.max.units * millionth
+  }
+
+  claim if succeeds and entry.hysteresis is none and result.safety is some(found) {
+    if up_to(found.margin) is :amount(most) { result.amounts.has(most) }
+  }
+
   column = entry.column else entry.name
   if column == time_column {
     fail Invalid { message: "the column \"{time_column}\" holds the times, and can't be a source" }
@@ -151,6 +163,10 @@ fn read_readout(entry: ReadoutEntry, must_be_safe: Bool) -> Readout {
 }
 
 pub fn parse(source: [u8], must_be_safe: Bool = false) -> List<Readout> {
+  claim if succeeds {
+    every readout in result { (readout.safety is not none) == must_be_safe }
+  }
+
   // Strictly, so that a misspelled limit isn't skipped.
   file = json.decode_strict<RulesFile>(source) catch e { fail Invalid { message: "{e}" } }
   if file.readouts.is_empty() { fail Invalid { message: "there are no readouts" } }

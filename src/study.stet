@@ -1,10 +1,10 @@
 // One readout, tuned on all of the traces.
-import ./amount { Distance }
+import ./amount { Distance, Source }
 import ./grid { Shown }
 import ./rules { Readout }
-import ./safety { Span }
+import ./safety { Span, is_safe, no_drive_is_worse_than_a_jump }
 import ./trace { Trace }
-import ./tuning { Breach, Choice, Drive, Outcome, Tuning }
+import ./tuning { Breach, Choice, Drive, Outcome, Tuning, is_no_worse }
 
 // There's a drive for each trace, in the same order. It's empty if the trace has no samples for
 // this readout.
@@ -15,6 +15,9 @@ pub type Study {
 }
   claim tuning.tune(@readout.display, @drives, @readout.amounts) returns _
   claim @tuning == tuning.tune(@readout.display, @drives, @readout.amounts)
+  claim if @readout.safety is some(safety) {
+    every drive in @drives { safety.span.has_all(drive) }
+  }
 
 pub data NoSamples { column: Text }
 pub data OutsideSpan { message: Text }
@@ -99,8 +102,31 @@ pub fn Study.samples_by_band(self) -> List<Int> {
   counts
 }
 
+spec fn Study.may_advise(self, hysteresis: Distance) -> Bool {
+  if @readout.safety is some(safety) {
+    is_safe(@readout.display, safety.span, hysteresis)
+  } else {
+    true
+  }
+}
+
 // Returns the setting to use: the steadiest that passes, and with `--safe`, that's also safe.
 pub fn Study.advice(self) -> Choice? {
+  claim if @readout.safety is none { result == @tuning.best }
+  claim if result is some(best) {
+    @readout.amounts.has(best.hysteresis)
+      and @may_advise(best.hysteresis)
+      and tuning.judge(@readout.display, @drives, best.hysteresis) == :passed(best.score)
+  }
+
+  // If an amount passes and may be advised, then it or a steadier one is.
+  claim every hysteresis in @readout.amounts {
+    if @may_advise(hysteresis)
+        and tuning.judge(@readout.display, @drives, hysteresis) is :passed(score) {
+      result is some(best) and is_no_worse(best, hysteresis, score)
+    }
+  }
+
   safety = @readout.safety else return @tuning.best
   tuning.steadiest(@tuning.trials, safety.margin)
 }
@@ -136,4 +162,41 @@ pub fn Study.plain_timeline(self, drive: Size) -> List<Shown> {
   }
 
   @readout.display.replay(@drives[drive], 0)
+}
+
+// With `--safe`, no drive that stays in the span breaks the error limit with the advice, whether or
+// not it was recorded.
+pub proof fn no_drive_breaks_safe_advice(study: Study, drive: [Source]) {
+  spec display = study.readout.display
+  claim if study.readout.safety is some(safety)
+      and safety.span.has_all(drive)
+      and study.advice() is some(advice) {
+    every i, shown in display.replay(drive, advice.hysteresis) {
+      display.is_within_limit(shown, drive[i])
+    }
+  }
+
+  if study.readout.safety is some(safety)
+      and safety.span.has_all(drive)
+      and study.advice() is some(advice) {
+    no_drive_is_worse_than_a_jump(display, safety.span, advice.hysteresis, drive)
+  }
+}
+
+// There's always some advice if plain rounding is safe.
+pub proof fn safe_rules_get_advice(study: Study) {
+  spec display = study.readout.display
+  claim if study.readout.safety is some(safety) {
+    (study.advice() is not none) == is_safe(display, safety.span, 0)
+  }
+
+  if study.readout.safety is some(safety) and is_safe(display, safety.span, 0) {
+    prove every drive in study.drives {
+      every i, shown in display.replay(drive, 0) { display.is_within_limit(shown, drive[i]) }
+    } by {
+      no_drive_is_worse_than_a_jump(display, safety.span, 0, drive)
+    }
+
+    prove study.plain() is :passed(_)
+  }
 }

@@ -73,6 +73,10 @@ fn coverage(study: Study, traces: [Trace]) -> Text {
 }
 
 fn safe_amounts(margin: Margin) -> Text {
+  claim if up_to(margin) is :amount(most) {
+    result.starts_with("up to ") and amount.spells(result.bytes["up to ".size..], most)
+  }
+
   match up_to(margin) {
     :no_amount => "no amount"
     :amount(most) => "up to {amount.text(most)}"
@@ -81,6 +85,8 @@ fn safe_amounts(margin: Margin) -> Text {
 }
 
 fn safe_cell(margin: Margin) -> Text {
+  claim if up_to(margin) is :amount(most) { amount.spells(result, most) }
+
   match up_to(margin) {
     :no_amount => "none"
     :amount(most) => amount.text(most)
