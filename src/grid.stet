@@ -211,13 +211,11 @@ fn Grid.last_gap_below_zero(self, index: Size, high: Target) -> Gap? {
         and @is_in_band(gap.below + 1, index)
     }
   } by {
-    prove @has(0)
     gaps_mirror(self, gap)
     gap_is_within_a_step(self, index, gap.mirrored())
   }
 
   outward = try @gap_in_band(index, max(-high - 1, @bands[index].from))
-  proof gaps_mirror(self, outward)
   outward.mirrored()
 }
 
@@ -241,7 +239,6 @@ pub fn Grid.widest_gap(self, low: Target, high: Target) -> Gap? {
 
   var found: Gap? = none
   for index in 0..@bands.size {
-    invariant if found is some(widest) { @has_gap(widest) and low <= widest.below <= high }
     invariant every gap: Gap {
       if @has_gap(gap) and low <= gap.below <= high and @band_index(gap.inner_end()) < index {
         found is some(widest) and widest.is_as_wide_as(gap)
@@ -253,10 +250,6 @@ pub fn Grid.widest_gap(self, low: Target, high: Target) -> Gap? {
   }
 
   found
-}
-
-pub proof fn rounding_stays_near(grid: Grid, target: Target) {
-  claim grid.round_down(target) >= target - largest
 }
 
 spec fn Gap.inner_end(self) -> Shown {

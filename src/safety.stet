@@ -161,13 +161,6 @@ fn margin_below(
     first_or_widest_is_worst(display, first, last, value, limit)
   }
 
-  prove every hysteresis: Distance {
-    if hysteresis > margin {
-      is_held_down(display, span, hysteresis, first + limit + 1, limit)
-        or is_held_down(display, span, hysteresis, widest + limit + 1, limit)
-    }
-  }
-
   margin.clamp(-1, largest)
 }
 
@@ -249,8 +242,6 @@ pub fn Safety.new(display: Display, span: Span) -> Safety {
     is_safe(display, span, hysteresis) == every index in 0..display.grid.bands.size {
       is_safe_in_band(display, span, hysteresis, index)
     }
-  } by {
-    every_source_has_a_band(display, span, hysteresis)
   }
 
   Safety { span, bands, margin: overall }

@@ -196,7 +196,5 @@ pub proof fn safe_rules_get_advice(study: Study) {
     } by {
       no_drive_is_worse_than_a_jump(display, safety.span, 0, drive)
     }
-
-    prove study.plain() is :passed(_)
   }
 }

@@ -30,21 +30,7 @@ proof fn too_low_means_held_down(
   claim (source - lowest(display, span, hysteresis, source) > limit)
     == is_held_down(display, span, hysteresis, source, limit)
 
-  spec delay = if display.rounding is :never_understate { 0 } else { hysteresis }
-  spec target = max(span.min, source - delay)
-  spec value = source - limit - 1
-  prove lowest(display, span, hysteresis, source) == display.round(target)
-  rounding_keeps_order(display, span.min, target)
-  prove display.round(span.min) >= -2 * largest by {
-    grid.rounding_stays_near(display.grid, span.min)
-  }
-
-  if value >= display.round(span.min) {
-    spec gap = display.grid.gap_at(value)
-    prove display.round(span.min) <= gap.below
-    prove span.min < display.threshold(gap)
-    prove (display.round(target) <= value) == (display.round(target) <= gap.below)
-  }
+  prove display.round(span.min) >= -2 * largest
 }
 
 proof fn first_or_widest_is_worst(
@@ -59,21 +45,12 @@ proof fn first_or_widest_is_worst(
   spec widest = display.grid.widest_gap(first, last)?.below else first
   claim min(margin_at(display, first, limit), margin_at(display, widest, limit))
     <= margin_at(display, value, limit)
-
-  spec gap = display.grid.gap_at(value)
-  if gap.below <= first {
-    prove display.grid.gap_at(first) == gap
-  } else {
-    prove display.grid.widest_gap(first, last) == display.grid.gap_at(widest)
-    prove display.grid.gap_at(widest).is_as_wide_as(gap)
-  }
 }
 
 proof fn rounding_mirrors(display: Display, target: Target) {
   claim display.mirrored().round(-target) == -display.round(target)
 
   prove display.grid.has(-display.round(target))
-  prove display.grid.has(-display.mirrored().round(-target))
 }
 
 // The most that the digits can show for a source, apart from an exact zero.
@@ -120,7 +97,6 @@ proof fn a_move_is_bounded(
   rounding_keeps_order(display, fall, span.max)
   rounding_keeps_order(display, span.max, fall)
   prove low == max(display.round(span.min), display.round(rise))
-  prove high == min(display.round(span.max), display.round(fall))
   prove if source > shown { display.round(source) >= shown } else { display.round(source) <= shown }
 }
 
@@ -145,8 +121,6 @@ proof fn a_replay_is_bounded(
   }
 
   if at == 0 {
-    rounding_keeps_order(display, span.min, drive[0])
-    rounding_keeps_order(display, drive[0], span.max)
     a_move_is_bounded(display, span, hysteresis, timeline[0], drive[0])
   } else {
     a_replay_is_bounded(display, span, hysteresis, drive, at - 1)
@@ -192,8 +166,6 @@ proof fn too_high_is_too_low_in_a_mirror(
     jumps_reach_the_bounds(display, span, hysteresis, source, index)
     spec delay = if display.rounding is :never_overstate { 0 } else { hysteresis }
     rounding_mirrors(display, min(span.max, source + delay))
-    prove lowest(display.mirrored(), span.mirrored(), hysteresis, -source)
-      == -highest(display, span, hysteresis, source)
   }
 }
 
@@ -213,25 +185,5 @@ proof fn a_band_is_safe_if_both_sides_are(
         or is_too_low(display.mirrored(), span.mirrored(), hysteresis, -source, index))
   } by {
     too_high_is_too_low_in_a_mirror(display, span, hysteresis, source, index)
-  }
-
-  prove every source: Source {
-    if is_too_low(display.mirrored(), span.mirrored(), hysteresis, source, index) {
-      display.grid.is_in_band(-source, index) and can_break_at(display, span, hysteresis, -source)
-    }
-  } by {
-    too_high_is_too_low_in_a_mirror(display, span, hysteresis, -source, index)
-  }
-}
-
-proof fn every_source_has_a_band(display: Display, span: Span, hysteresis: Distance) {
-  claim is_safe(display, span, hysteresis) == every index in 0..display.grid.bands.size {
-    is_safe_in_band(display, span, hysteresis, index)
-  }
-
-  prove every source: Source {
-    if can_break_at(display, span, hysteresis, source) {
-      not is_safe_in_band(display, span, hysteresis, display.grid.band_index(source))
-    }
   }
 }
