@@ -237,8 +237,21 @@ pub fn Grid.widest_gap(self, low: Target, high: Target) -> Gap? {
     }
   }
 
+  innermost = @band_index(max(0, max(low, -high - 1)))
+  outermost = @band_index(max(high, -low))
+  prove every gap: Gap {
+    if @has_gap(gap) and low <= gap.below <= high {
+      innermost <= @band_index(gap.inner_end()) <= outermost
+    }
+  } by {
+    if gap.below < 0 {
+      gaps_mirror(self, gap)
+      gap_is_within_a_step(self, @band_index(gap.above), gap.mirrored())
+    }
+  }
+
   var found: Gap? = none
-  for index in 0..@bands.size {
+  for index in innermost..outermost + 1 {
     invariant every gap: Gap {
       if @has_gap(gap) and low <= gap.below <= high and @band_index(gap.inner_end()) < index {
         found is some(widest) and widest.is_as_wide_as(gap)
