@@ -26,13 +26,46 @@ It prints a summary for each readout, and then a timeline for each readout and t
 before. The steadiest setting has the fewest reversals, and then the least hysteresis. Changes are
 reported, but decide nothing.
 
+- `--safe` recommends only an amount that no drive can break, recorded or not. See below.
 - `--trials` also lists every amount that was tried, with its score or the sample that rejected it.
 - `--csv FILE` saves every sample with its plain and its shown value, for plotting. It replaces a file
   only if that's empty or begins with the heading line that `--csv` writes, and isn't an input. Any other
   file, named directly or through a link, is left untouched, and counts as bad input.
 
-It exits with 0 if every readout has a passing setting, 1 if one has none, 2 for bad input, and 3 if
+It exits with 0 if every readout has a setting to use, 1 if one has none, 2 for bad input, and 3 if
 it can't write its output.
+
+## A setting that's safe on any drive
+
+An amount that passes on your recordings can still break the limit on the next drive. It's *safe* if no
+drive whose sources stay in the readout's `span` breaks the limit with it, wherever that drive starts and
+however far it jumps.
+
+    tmp/main --safe examples/rules.json examples/commute.csv examples/motorway.csv
+
+    range (never overstates): use hysteresis 1.5 km
+                      hysteresis  reversals  changes  worst error
+      plain                    0         60       69          4.9
+      steadiest              1.5          0        5          6.4
+      steadiest safe         1.5          0        5          6.4
+      Tried 196 amounts on 240 samples, and 196 passed.
+      Safe for sources from 0 to 800: up to 2.
+      from  step  limit  samples  safe up to
+         0     1      3       80           2
+       100     5      8      121           3
+       300    10     15       39           5
+
+The headline, the timelines and the CSV use the steadiest safe amount. The `steadiest` row shows what
+safety costs, which here is nothing. `--trials` marks the advice `steadiest safe`, and an amount that only
+passes `not safe`.
+
+"Safe up to" is the largest safe amount with at most six places. It's `none` if 0 isn't safe, and `any` if a
+billion is. It depends on the rules alone, and takes about 10 ms for a thousand steps, whatever the span. If it's
+a number and there's no `hysteresis` list, it's tried too. Each step's row counts only the samples and the errors
+at sources of that size, so the row with the least is the one to loosen.
+
+If nothing is safe, the headline says `NO SETTING IS SAFE`, and that readout has no setting to use. With
+`--safe`, a readout with no span is bad input, and so is a sample outside its span.
 
 ## Rules
 
@@ -50,7 +83,7 @@ it can't write its output.
 | `steps` | The step for each size, from 0 upward. Each `from` is a multiple of its own step. |
 | `max_error` | How far the digits may be from the source. A step's own limit replaces the readout's while the source is of that size. |
 | `hysteresis` | An optional list of amounts to try, such as `[0.5, 1]`. 0 is always tried. Without a list, it tries each amount of two significant digits, from about a hundredth of the finest step up to the loosest limit. |
-| `span` | The values that the source can take, ends included, such as `{"min": -40, "max": 60}`. It's optional, and `min` has to be less than `max`. |
+| `span` | The values that the source can take, ends included, such as `{"min": -40, "max": 60}`. `min` has to be less than `max`. Only `--safe` needs it, or uses it. |
 
 Numbers in the rules are from 0 to a billion, with at most six places. A span's ends may be as far below 0.
 
@@ -74,8 +107,8 @@ To get the same digits in the car, round the first sample plainly. For each late
     else if source > shown:         shown = max(shown, round(source - h))    # h is 0 here for never_understate
     else:                           shown = min(shown, round(source + h))    # h is 0 here for never_overstate
 
-The error limit is checked only on the samples that you supply. So include drives in which each source
-both rises and falls, such as a recharge.
+Without `--safe`, the error limit is checked only on the samples that you supply. So include drives in which
+each source both rises and falls, such as a recharge.
 
 ## What's proved, and what's tested
 
@@ -99,9 +132,22 @@ The tuning
 - An amount is rejected exactly when its replay breaks the error limit on some sample. The sample that's
   kept as the reason is the first such one, and the amount picked as the least that fails is the least.
 - A passing amount's reversals, changes and worst error are the true ones for its replays.
-- Of the amounts that are tried and pass, none has fewer reversals than the recommended one, and no smaller
-  one has as few. So if plain rounding passes and never reverses, the advice is 0. An amount that isn't
-  tried may be steadier. If plain rounding fails, so does every amount, and nothing is recommended.
+- Of the amounts that are tried and pass, none has fewer reversals than the steadiest, and no smaller
+  one has as few. Without `--safe`, that one is recommended. So if plain rounding passes and never reverses,
+  the advice is 0. An amount that isn't tried may be steadier. If plain rounding fails, so does every
+  amount, and nothing is recommended.
+
+With `--safe`
+- Each readout has the span of its entry in the rules, and isn't tuned if a sample is outside it.
+- No drive that stays in the span breaks the error limit with the recommended amount.
+- "Safe up to" is exact: no such drive breaks the limit with that amount, and one does with a millionth more.
+  `none` and `any` are as exact, and so is each step's own amount. One is worked out for each step that the
+  span reaches. Putting each in its place in the summary is only tested.
+- Of the safe amounts that are tried, none has fewer reversals than the recommended one, and no smaller one
+  has as few. Something is recommended exactly when 0 is safe. Without a list, a "safe up to" that's a
+  number is tried.
+- A drive here is any list of sources as the program reads them, to nine places. That longer ones compare
+  with the rules as they were written is only tested.
 
 The output
 - The amount after "use hysteresis" is exactly the recommended one.
@@ -125,7 +171,8 @@ Only tested:
 - Against a slow model, on generated rules and traces run through the whole command: the exact sample at
   which the digits change, that each cell of a trace becomes the right sample, that every readout and
   trace is reported, the rest of the summary's text, `--trials`, the counts of plain changes, how many
-  places are written, and the exit codes 0 and 1.
+  places are written, and the exit codes 0 and 1. That's with and without `--safe`, where the model follows
+  every drive on a small grid, and covers the table of steps and its counts of samples.
 - On generated numbers: that a source with more than nine places compares with the rules as it was written.
 - On generated traces: that columns that no readout uses make no difference to the samples, and that
   a source's heading in another case is refused.
@@ -133,5 +180,6 @@ Only tested:
 - By examples: refusing bad input, that `--csv` spares an export that's an input, which amounts the default
   sweep has, and the tables' alignment.
 - Under simulated crashes and disk failures: that `--csv` replaces its file whole or not at all.
-- By scripts: the direction, grid, error limit and exact zeros in the CSV of a 100,000-row drive, and that
-  `--csv` writes to a pipe and prints to standard output or error.
+- By scripts: the direction, grid, error limit and exact zeros in the CSV of a 100,000-row drive, that safe
+  amounts pass on it, that `--safe` is quick for the widest span, and that `--csv` writes to a pipe and prints
+  to standard output or error.

@@ -9,6 +9,23 @@ grep -qxF 'speed (never understates): use hysteresis 0.71 km/h' report
 grep -qxF 'outside (rounds to nearest): use hysteresis 0.19 °C' report
 grep -qxF '    21    99.9        99 km  holds through 16 plain changes' report
 
+# What's safe comes from the examples' spans.
+"$PROGRAM" --safe examples/rules.json examples/commute.csv examples/motorway.csv > report
+grep -qxF 'range (never overstates): use hysteresis 1.5 km' report
+grep -qxF '  Safe for sources from 0 to 800: up to 2.' report
+grep -qxF '  Safe for sources from 0 to 300: up to 1.' report
+grep -qxF '  Safe for sources from -40 to 60: up to 0.35.' report
+
+# It doesn't take long for the widest span, with a thousand of the finest steps.
+awk 'BEGIN {
+  printf "{\"readouts\": [{\"name\": \"range\", \"rounding\": \"never_overstate\", \"max_error\": 1,"
+  printf " \"span\": {\"min\": -1e9, \"max\": 1e9}, \"steps\": [{\"step\": 0.000001}"
+  for (n = 1; n < 1000; n++) printf ", {\"from\": %d, \"step\": 0.000001}", n * 1000000
+  print "]}]}"
+}' > wide.json
+timeout 20 "$PROGRAM" --safe wide.json examples/commute.csv > report
+grep -qxF '  Safe for sources from -1000000000 to 1000000000: up to 0.999999.' report
+
 # A report that can't be written isn't a success.
 if [ -c /dev/full ]; then
   code=0

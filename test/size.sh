@@ -13,9 +13,20 @@ awk -v rows="$rows" 'BEGIN {
   }
 }' > drive.csv
 
+rules="$(dirname "$0")/../examples/rules.json"
 start=$(date +%s)
-"$PROGRAM" "$(dirname "$0")/../examples/rules.json" drive.csv --csv timeline.csv > report
+"$PROGRAM" "$rules" drive.csv --csv timeline.csv > report
 echo "$rows rows of three readouts took $(( $(date +%s) - start )) s"
+
+# With --safe, every amount up to the safe one passes on this drive, and one of them is advised.
+"$PROGRAM" --safe --trials "$rules" drive.csv > safe_report
+awk '
+  /^  Safe for sources/ { safe[++summaries] = $NF + 0 }
+  /^Trials of/ { readout++ }
+  /rejected:|not safe$/ && $1 <= safe[readout] { print "called safe: " $0; broken = 1 }
+  /steadiest safe$/ && $1 <= safe[readout] { advised++ }
+  END { exit broken || advised != 3 }
+' safe_report
 
 # All amounts are compared in whole hundredths.
 awk -F, -v rows="$rows" '
