@@ -8,16 +8,45 @@ pub table Rounding | description: Str {
   never_understate | "never understates"
 }
 
-pub data Display { grid: Grid, rounding: Rounding, exact_zero: Bool = false }
+pub data Display {
+  grid: Grid,
+  rounding: Rounding,
+  exact_zero: Bool = false,
+  min_shown: Source? = none,
+  max_shown: Source? = none,
+}
+  where is_end_of(grid, min_shown)
+    and is_end_of(grid, max_shown)
+    and are_in_order(min_shown, max_shown)
+
+fn is_end_of(grid: Grid, end: Source?) -> Bool {
+  if end is some(value) { grid.can_show(value) } else { true }
+}
+
+pub fn are_in_order(min_shown: Source?, max_shown: Source?) -> Bool {
+  if min_shown is some(least) and max_shown is some(most) { least < most } else { true }
+}
 
 // Whether 0 has to be shown for this source, whatever the hysteresis.
 pub spec fn Display.must_show_zero(self, source: Int) -> Bool { @exact_zero and source == 0 }
 
 // Whether `shown` is on the grid, and on the permitted side of the source.
-pub spec fn Display.may_show(self, shown: Int, source: Int) -> Bool {
+pub spec fn Display.may_round_to(self, shown: Int, source: Int) -> Bool {
   @grid.has(shown)
     and (@rounding is not :never_overstate or shown <= source)
     and (@rounding is not :never_understate or shown >= source)
+}
+
+// Whether `shown` is past an end that it has to stop at: see `Display.bottom`.
+pub spec fn Display.is_past_an_end(self, shown: Int) -> Bool {
+  (@min_shown is some(least) and shown < least and @rounding is not :never_overstate)
+    or (@max_shown is some(most) and shown > most and @rounding is not :never_understate)
+}
+
+// Whether `shown` keeps to the grid, the direction and the ends. An exact zero may be past an end.
+pub spec fn Display.may_show(self, shown: Int, source: Int) -> Bool {
+  @may_round_to(shown, source)
+    and (not @is_past_an_end(shown) or (@must_show_zero(source) and shown == 0))
 }
 
 // Whether nothing that may be shown is closer to the source than `shown`.
@@ -27,8 +56,13 @@ pub spec fn Display.is_closest(self, shown: Int, source: Int) -> Bool {
   }
 }
 
+// Rounds onto the grid, as if the gauge had no ends.
 pub fn Display.round(self, target: Target) -> Shown {
-  claim @may_show(result, target) and @is_closest(result, target)
+  claim @may_round_to(result, target)
+  claim every other: Int {
+    if @may_round_to(other, target) { (result - target).abs() <= (other - target).abs() }
+  }
+
   claim if @rounding is :nearest { result == @grid.round_to_nearest(target) }
 
   match @rounding {
@@ -36,6 +70,40 @@ pub fn Display.round(self, target: Target) -> Shown {
     :nearest => @grid.round_to_nearest(target)
     :never_understate => @grid.round_up(target)
   }
+}
+
+// Returns the value that stops the digits from going lower, if there is one.
+//
+// Digits that never overstate have to follow their source below `min_shown`. On the way back they
+// wait for the hysteresis as usual, or the least noise would take them below it again.
+pub fn Display.bottom(self) -> Source? {
+  if @rounding is :never_overstate { none } else { @min_shown }
+}
+
+// The same for going higher.
+pub fn Display.top(self) -> Source? {
+  if @rounding is :never_understate { none } else { @max_shown }
+}
+
+pub fn Display.stop(self, shown: Shown) -> Shown {
+  claim not @is_past_an_end(result)
+  claim if @is_past_an_end(shown) {
+    if result > shown { @min_shown == result } else { @max_shown == result }
+  } else {
+    result == shown
+  }
+
+  if @bottom() is some(least) and shown < least { return least }
+  if @top() is some(most) and shown > most { return most }
+  shown
+}
+
+// Returns what a drive that starts at `source` shows first.
+pub fn Display.first(self, source: Source) -> Shown {
+  claim @may_show(result, source) and @is_closest(result, source)
+  claim result == if @must_show_zero(source) { 0 } else { @stop(@round(source)) }
+
+  if @exact_zero and source == 0 { 0 } else { @stop(@round(source)) }
 }
 
 // Returns the least target that rounds to the top of a gap.
@@ -60,7 +128,12 @@ pub fn Display.mirrored(self) -> Display {
     :never_understate => :never_overstate
   }
 
-  Display { ..self, rounding }
+  Display {
+    ..self,
+    rounding,
+    min_shown: @max_shown.map(most => Source(-most)),
+    max_shown: @min_shown.map(least => Source(-least)),
+  }
 }
 
 // Returns what follows `shown` when the source moves to `source`.
@@ -76,18 +149,20 @@ pub fn Display.next(self, shown: Shown, source: Source, hysteresis: Distance) ->
   claim if @may_show(shown, source) { (result - source).abs() <= (shown - source).abs() }
 
   // They never stick, but lag plain rounding by at most the hysteresis.
-  claim if @grid.has(shown) {
-    @round(source - hysteresis) <= result <= @round(source + hysteresis)
+  claim if @must_show_zero(source) {
+    result == 0
+  } else if @grid.has(shown) {
+    @stop(@round(source - hysteresis)) <= result <= @stop(@round(source + hysteresis))
   }
 
   if @exact_zero and source == 0 { return 0 }
 
   if source > shown {
     delay = if @rounding is :never_understate { 0 } else { hysteresis }
-    max(shown, @round(source - delay))
+    @stop(max(shown, @round(source - delay)))
   } else {
     delay = if @rounding is :never_overstate { 0 } else { hysteresis }
-    min(shown, @round(source + delay))
+    @stop(min(shown, @round(source + delay)))
   }
 }
 
@@ -107,7 +182,7 @@ pub fn Display.replay(self, sources: [Source], hysteresis: Distance) -> List<Sho
     if @must_show_zero(sources[i]) { result[i] == 0 }
   }
 
-  claim if sources.size > 0 { result[0] == @round(sources[0]) }
+  claim if sources.size > 0 { result[0] == @first(sources[0]) }
   claim every i in 1..sources.size { result[i] == @next(result[i - 1], sources[i], hysteresis) }
 
   // So if plain rounding breaks an error limit, every amount of hysteresis does.
@@ -121,7 +196,7 @@ pub fn Display.replay(self, sources: [Source], hysteresis: Distance) -> List<Sho
     shown = if timeline.last() is some(before) {
       @next(before, source, hysteresis)
     } else {
-      @round(source)
+      @first(source)
     }
 
     timeline.push(shown)

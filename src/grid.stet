@@ -57,6 +57,12 @@ pub fn Grid.band_of(self, value: Shown) -> Band {
   @bands[@band_index(value)]
 }
 
+pub fn Grid.can_show(self, value: Shown) -> Bool {
+  claim result == @has(value)
+
+  value.abs() % @band_of(value).step == 0
+}
+
 // Returns the grid values on each side of a size. Both are the size itself if it's on the grid.
 fn Grid.around_size(self, size: TargetSize) -> (Shown, Shown) {
   claim 0 <= result.0 <= size <= result.1

@@ -1,5 +1,5 @@
 // Small grids for generated tests, on which a search of every value is quick, and a slow model.
-import ./amount { Distance }
+import ./amount { Distance, Source }
 import ./display { Display, Rounding }
 import ./grid { Band, Grid }
 import ./tuning { Breach, Choice, Outcome, Score, Trial }
@@ -24,6 +24,24 @@ pub fn GridPlan.grid(self) -> Grid {
   Grid { bands }
 }
 
+pub data EndsPlan { low: Value? = none, high: Value? = none }
+
+// Gives a display the values of its grid that are at or just outside the planned ends.
+pub fn EndsPlan.fit(self, display: Display) -> Display {
+  values = values_of(display.grid)
+  (low, high) = if @low is some(a) and @high is some(b) {
+    (some(min(a, b)), some(max(a, b) + 1))
+  } else {
+    (@low, @high.map(end => Int(end)))
+  }
+
+  Display {
+    ..display,
+    min_shown: low.map(end => Source(values[values.partition_point(value => value <= end) - 1])),
+    max_shown: high.map(end => Source(values[values.partition_point(value => value < end)])),
+  }
+}
+
 pub fn band_for(grid: Grid, value: Int) -> Band {
   grid.bands.last_where(band => band.from <= value.abs()) else panic("the first band is from 0")
 }
@@ -41,10 +59,25 @@ pub fn model_replay(display: Display, sources: [Value], hysteresis: Int) -> List
   for index, source in sources {
     extra = if index == 0 { 0 } else { hysteresis }
     at = model_move(display, values, at, source, extra)
-    timeline.push(values[at])
+    timeline.push(model_stop(display, values[at], source))
   }
 
   timeline
+}
+
+// Returns what's shown where the digits would be `value`. Unlike the program, the model goes on
+// from `value`, and not from what's shown.
+fn model_stop(display: Display, value: Int, source: Int) -> Int {
+  if display.exact_zero and source == 0 { return value }
+  if display.max_shown is some(end) and value > end and display.rounding is not :never_understate {
+    return end
+  }
+
+  if display.min_shown is some(end) and value < end and display.rounding is not :never_overstate {
+    return end
+  }
+
+  value
 }
 
 // Returns where in `values` the digits go from `start`.
@@ -71,7 +104,8 @@ pub fn model_broken_bands(
     for source in sources {
       at = model_move(display, values, start, source, extra)
       band = band_for(display.grid, source)
-      if (values[at] - source).abs() > band.max_error { broken.add(band.from) }
+      shown = model_stop(display, values[at], source)
+      if (shown - source).abs() > band.max_error { broken.add(band.from) }
       reached.push_unique(at)
     }
 

@@ -49,11 +49,13 @@ test "tuning agrees with the slow model" (
   rounding: Rounding,
   exact_zero: Bool,
   drives: List<List<small.Value>>,
+  ends: small.EndsPlan,
 ) {
   // Most drawn limits reject everything, so each is also tried with room for a whole step.
   slack = each(0, 7)
   bands = plan.grid().bands.map(band => Band { ..band, max_error: band.max_error + slack })
-  display = Display { grid: Grid { bands }, rounding, exact_zero }
+  display =
+    each(small.EndsPlan {}, ends).fit(Display { grid: Grid { bands }, rounding, exact_zero })
   amounts: List<Distance> = [5, 0, 1, 2, 3, 8, 12]
   tuning = tune(display, drives.map(drive => drive.map(source => Source(source))), amounts)
 
