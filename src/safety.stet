@@ -45,7 +45,7 @@ pub data Safety { span: Span, bands: List<BandSafety>, margin: Margin }
 
 // What's shown for `source` if the drive's only earlier sample is `start`.
 spec fn after_jump(display: Display, start: Source, source: Source, hysteresis: Distance) -> Shown {
-  display.next(display.round(start), source, hysteresis)
+  display.next(display.first(start), source, hysteresis)
 }
 
 // Whether a jump from an end of the span to `source` breaks the limit. If neither does, no drive
@@ -97,7 +97,7 @@ spec fn lowest(display: Display, span: Span, hysteresis: Distance, source: Sourc
   opaque
 
   delay = if display.rounding is :never_understate { 0 } else { hysteresis }
-  display.round(max(span.min, source - delay))
+  display.stop(display.round(max(span.min, source - delay)))
 }
 
 spec fn is_too_low(
@@ -138,7 +138,7 @@ fn margin_below(
 
   // Each source has a highest value that's too low for it. These are the first and the last of
   // those that the digits can get down to.
-  first = max(low - limit - 1, display.round(span.min))
+  first = max(low - limit - 1, display.stop(display.round(span.min)))
   last = high - limit - 1
   prove every hysteresis: Distance {
     every source: Source {
@@ -150,6 +150,9 @@ fn margin_below(
   }
 
   if display.rounding is :never_understate or low > high or first > last { return largest }
+
+  // No amount lets the digits rise past the top of the gauge.
+  if display.top() is some(top) and top <= last { return -1 }
 
   // A larger source only helps the digits out of a gap, so each gap is worst for its least source.
   // After the first gap, that's the same distance above each, and so the widest is worst.

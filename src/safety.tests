@@ -29,6 +29,27 @@ test "an amount that breaks the limit only by a tie isn't safe" {
     == [:amount(4_500_000_000), :amount(6_499_999_000)]
 }
 
+test "a span may go past an end by as much as the limit, and no more" {
+  gauge = Display { ..in_steps_of(one, :nearest, 2 * one), min_shown: 0, max_shown: 100 * one }
+  expect rows(Safety(gauge, Span { min: -2 * one, max: 102 * one })) == [:amount(1_500_000_000)]
+  expect rows(Safety(gauge, Span { min: -2 * one - 1, max: 102 * one })) == [:no_amount]
+  expect rows(Safety(gauge, Span { min: -2 * one, max: 102 * one + 1 })) == [:no_amount]
+}
+
+test "a coarser step that's past an end doesn't limit what's safe" {
+  bands: List<Band> = [
+    Band { from: 0, step: one, max_error: 2 * one },
+    Band { from: 100 * one, step: 5 * one, max_error: 8 * one },
+  ]
+  endless = Display { grid: Grid { bands }, rounding: :nearest }
+  span = Span { min: 98 * one, max: 104 * one }
+
+  // With more than 2.5 the digits stay at 105 for a source just under 100.
+  expect rows(Safety(endless, span)) == [:amount(2_500_000_000), :any_amount]
+  expect rows(Safety(Display { ..endless, max_shown: 100 * one }, span))
+    == [:any_amount, :any_amount]
+}
+
 const widest = Span { min: -largest, max: largest }
 
 test "the widest span is worked out at once, with the finest step or the coarsest" {
@@ -65,11 +86,13 @@ test "each margin agrees with a search of every drive" (
   rounding: Rounding,
   exact_zero: Bool,
   ends: (small.Value, small.Value),
+  stops: small.EndsPlan,
 ) {
   // Most drawn limits leave nothing safe, so each is also tried with room for a whole step.
   slack = each(0, 7)
   bands = plan.grid().bands.map(band => Band { ..band, max_error: band.max_error + slack })
-  display = Display { grid: Grid { bands }, rounding, exact_zero }
+  display =
+    each(small.EndsPlan {}, stops).fit(Display { grid: Grid { bands }, rounding, exact_zero })
   span = Span { min: min(ends.0, ends.1), max: max(ends.0, ends.1) + 1 }
   sources = List.filled_by(span.max - span.min + 1, i => span.min + i)
   values = small.values_of(display.grid)
