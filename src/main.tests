@@ -795,3 +795,241 @@ test "a step's samples are counted by size, in every trace, without commas" with
     expect run_command("--safe span.json long.csv short.csv").stdout.contains(expected)
   })
 }
+
+test "a full battery stops at max_shown" with scenarios {
+  with_tool(() => {
+    write_file(
+      "ends.json",
+      `
+        {"readouts": [{
+          "name": "battery", "unit": "%", "rounding": "nearest", "max_error": 2,
+          "steps": [{"step": 1}], "min_shown": 0, "max_shown": 100, "hysteresis": [0.2, 0.5]
+        }]}
+        `,
+    )
+    write_file(
+      "full.csv",
+      "time,battery\n0,98.8\n1,99.7\n2,100.6\n3,100.3\n4,100.7\n5,100.4\n6,102\n",
+    )
+    expected = """
+      battery (rounds to nearest): use hysteresis 0 %
+                   hysteresis  reversals  changes  worst error
+        plain               0          0        1            2
+        steadiest           0          0        1            2
+        Tried 3 amounts on 7 samples, and 3 passed.
+
+      Timeline of battery in full.csv
+        time  source  driver sees
+           0    98.8         99 %
+           1    99.7        100 %
+
+      """
+    expect run_command("ends.json full.csv") == CommandResult { stdout: expected }
+  })
+}
+
+test "a flat battery stops at min_shown, in the CSV's plain column too" with scenarios {
+  with_tool(() => {
+    write_file(
+      "ends.json",
+      `
+        {"readouts": [{
+          "name": "battery", "unit": "%", "rounding": "nearest", "max_error": 2,
+          "steps": [{"step": 1}], "min_shown": 0, "hysteresis": [0.3]
+        }]}
+        `,
+    )
+    write_file("flat.csv", "time,battery\n0,-0.8\n1,-0.3\n2,-0.6\n3,0.6\n4,0.4\n5,0.9\n6,2.1\n")
+    expected = """
+      readout,trace,time,source,plain,shown
+      battery,flat.csv,0,-0.8,0,0
+      battery,flat.csv,1,-0.3,0,0
+      battery,flat.csv,2,-0.6,0,0
+      battery,flat.csv,3,0.6,1,0
+      battery,flat.csv,4,0.4,0,0
+      battery,flat.csv,5,0.9,1,1
+      battery,flat.csv,6,2.1,2,2
+      battery (rounds to nearest): use hysteresis 0.3 %
+                   hysteresis  reversals  changes  worst error
+        plain               0          2        4          0.8
+        steadiest         0.3          0        2          0.8
+        Tried 2 amounts on 7 samples, and 2 passed.
+
+      Timeline of battery in flat.csv
+        time  source  driver sees
+           0    -0.8          0 %  holds through 2 plain changes
+           5     0.9          1 %
+           6     2.1          2 %
+
+      """
+    expect run_command("--csv /dev/stdout ends.json flat.csv") == CommandResult { stdout: expected }
+  })
+}
+
+test "the trials go by the stopped digits" with scenarios {
+  with_tool(() => {
+    write_file(
+      "ends.json",
+      `
+        {"readouts": [{
+          "name": "range", "unit": "km", "rounding": "never_overstate", "max_error": 3,
+          "steps": [{"step": 1}, {"from": 300, "step": 10, "max_error": 15}], "max_shown": 990,
+          "hysteresis": [1, 2, 9]
+        }]}
+        `,
+    )
+    write_file(
+      "long.csv",
+      "time,range\n0,1003\n1,999\n2,1001\n3,989.5\n4,991\n5,988\n6,996\n7,979\n",
+    )
+    expected = """
+      range (never overstates): use hysteresis 2 km
+                   hysteresis  reversals  changes  worst error
+        plain               0          4        5           13
+        steadiest           2          2        3           13
+        Tried 4 amounts on 8 samples, and 3 passed.
+        The least that fails is 9: it shows 980 for 996 at long.csv:8 (error 16, limit 15).
+
+      Trials of range
+        hysteresis  reversals  changes  worst error
+                 0          4        5           13
+                 1          4        5           13
+                 2          2        3           13  steadiest
+                 9          -        -            -  rejected: shows 980 for 996 at long.csv:8 (error 16, limit 15)
+
+      Timeline of range in long.csv
+        time  source  driver sees
+           0    1003       990 km
+           3   989.5       980 km  holds through 2 plain changes
+           6     996       990 km
+           7     979       970 km
+
+      """
+    expect run_command("--trials ends.json long.csv") == CommandResult { stdout: expected }
+  })
+}
+
+test "an end may be below zero" with scenarios {
+  with_tool(() => {
+    write_file(
+      "ends.json",
+      `
+        {"readouts": [{
+          "name": "coolant", "unit": "C", "rounding": "never_understate", "max_error": 3,
+          "steps": [{"step": 0.5}], "min_shown": -20, "hysteresis": [0.2]
+        }]}
+        `,
+    )
+    write_file(
+      "cold.csv",
+      "time,coolant\n0,-22.3\n1,-21.1\n2,-21.6\n3,-20\n4,-19.9\n5,-20.1\n6,-19.2\n",
+    )
+    expected = """
+      coolant (never understates): use hysteresis 0.2 C
+                   hysteresis  reversals  changes  worst error
+        plain               0          2        3          2.3
+        steadiest         0.2          0        2          2.3
+        Tried 2 amounts on 7 samples, and 2 passed.
+
+      Timeline of coolant in cold.csv
+        time  source  driver sees
+           0   -22.3      -20.0 C
+           4   -19.9      -19.5 C  holds through 1 plain change
+           6   -19.2      -19.0 C
+
+      """
+    expect run_command("ends.json cold.csv") == CommandResult { stdout: expected }
+  })
+}
+
+test "a source past an end can still break the limit" with scenarios {
+  with_tool(() => {
+    write_file(
+      "ends.json",
+      `
+        {"readouts": [{
+          "name": "battery", "unit": "%", "rounding": "nearest", "max_error": 2,
+          "steps": [{"step": 1}], "max_shown": 100, "hysteresis": [0.5]
+        }]}
+        `,
+    )
+    write_file("over.csv", "time,battery\n0,99.2\n1,102\n2,103\n")
+    expected = """
+      battery (rounds to nearest): NO SETTING PASSES
+        Tried 2 amounts on 3 samples, and 0 passed.
+        Even plain rounding shows 100 for 103 at over.csv:4 (error 3, limit 2).
+        Use finer steps there, or a looser limit.
+
+      """
+    expect run_command("ends.json over.csv") == CommandResult { exit_code: 1, stdout: expected }
+  })
+}
+
+test "what's safe goes by the stopped digits" with scenarios {
+  with_tool(() => {
+    write_file(
+      "ends.json",
+      `
+        {"readouts": [{
+          "name": "battery", "unit": "%", "rounding": "nearest", "max_error": 2,
+          "steps": [{"step": 1}, {"from": 100, "step": 2}], "min_shown": 0, "max_shown": 100,
+          "span": {"min": -1, "max": 102}, "hysteresis": [0.4, 1.4, 1.6]
+        }]}
+        `,
+    )
+    write_file(
+      "top.csv",
+      "time,battery\n0,101.5\n1,100.4\n2,101.2\n3,98.3\n4,100.7\n5,98.2\n6,96.2\n",
+    )
+    expected = """
+      battery (rounds to nearest): use hysteresis 1.4 %
+                        hysteresis  reversals  changes  worst error
+        plain                    0          2        4          1.5
+        steadiest              1.4          0        1          1.8
+        steadiest safe         1.4          0        1          1.8
+        Tried 4 amounts on 7 samples, and 4 passed.
+        Safe for sources from -1 to 102: up to 1.5.
+        from  step  limit  samples  safe up to
+           0     1      2        3         1.5
+         100     2      2        4         1.5
+
+      Timeline of battery in top.csv
+        time  source  driver sees
+           0   101.5        100 %  holds through 3 plain changes
+           6    96.2         98 %
+
+      """
+    expect run_command("--safe ends.json top.csv") == CommandResult { stdout: expected }
+  })
+}
+
+test "a bad end is named, and there's no report or CSV" with scenarios {
+  with_tool(() => {
+    write_file(
+      "ends.json",
+      `
+        {"readouts": [{
+          "name": "range", "rounding": "never_overstate", "max_error": 15,
+          "steps": [{"step": 1}, {"from": 300, "step": 10}], "max_shown": 999
+        }]}
+        `,
+    )
+    write_file("d.csv", "time,range\n0,500\n")
+    expect run_command("ends.json d.csv --csv out.csv")
+      == refused(`ends.json: range: "max_shown" 999 isn't a multiple of the step for its size, 10`)
+
+    write_file(
+      "ends.json",
+      `
+        {"readouts": [{
+          "name": "battery", "unit": "%", "rounding": "nearest", "max_error": 2,
+          "steps": [{"step": 1}], "min_shown": 100, "max_shown": 100
+        }]}
+        `,
+    )
+    write_file("d.csv", "time,battery\n0,100\n")
+    expect run_command("ends.json d.csv --csv out.csv")
+      == refused(`ends.json: battery: "min_shown" must be less than "max_shown"`)
+    expect read_file("out.csv") is none
+  })
+}

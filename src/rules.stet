@@ -1,7 +1,7 @@
 // Reads the rules file, and refuses rules that don't make a grid.
 import json { Json }
-import ./amount { Distance, millionth }
-import ./display { Display, Rounding }
+import ./amount { Distance, Source, millionth }
+import ./display { Display, Rounding, are_in_order }
 import ./grid { Band, Grid }
 import ./safety { Safety, Span, up_to }
 import ./sweep
@@ -24,14 +24,14 @@ pub data Invalid { message: Text }
 type Millionths = Decimal(6)
 type Number = Millionths where 0 <= it <= 1_000_000_000, "must be from 0 to 1000000000"
 
-type SpanEnd = Millionths
+type End = Millionths
   where -1_000_000_000 <= it <= 1_000_000_000, "must be from -1000000000 to 1000000000"
 
 type Name = Text where not it.is_blank(), "can't be blank"
 
 data RulesFile is Json { readouts: List<ReadoutEntry> }
 data StepEntry { from: Number = 0, step: Number, max_error: Number? }
-data SpanEntry { min: SpanEnd, max: SpanEnd } where min < max, "min must be less than max"
+data SpanEntry { min: End, max: End } where min < max, "min must be less than max"
 
 data ReadoutEntry {
   name: Name,
@@ -43,6 +43,8 @@ data ReadoutEntry {
   steps: List<StepEntry>,
   hysteresis: List<Number>?,
   span: SpanEntry??,  // This tells null, which is refused, from no span.
+  min_shown: End??,
+  max_shown: End??,
 }
 
 fn distance(number: Number) -> Distance {
@@ -107,12 +109,43 @@ fn read_span(entry: ReadoutEntry) -> Span {
   Span { min: span.min.units * millionth, max: span.max.units * millionth }
 }
 
+spec fn is_end_as_written(end: Source?, written: End??) -> Bool {
+  value = end else return written is none
+  written is some(some(number)) and value == number.units * millionth
+}
+
+fn read_end(field: Str, written: End??, grid: Grid) -> Source? {
+  number = (try written) else fail Invalid { message: "\"{field}\" can't be null" }
+  end = Source(number.units * millionth)
+  if not grid.can_show(end) {
+    fail Invalid {
+      message: "\"{field}\" {amount.text(end)} isn't a multiple of the step for its size,"
+        + " {amount.text(grid.band_of(end).step)}",
+    }
+  }
+
+  end
+}
+
+fn read_display(entry: ReadoutEntry) -> Display {
+  grid = read_grid(entry)
+  min_shown = read_end("min_shown", entry.min_shown, grid)
+  max_shown = read_end("max_shown", entry.max_shown, grid)
+  if not are_in_order(min_shown, max_shown) {
+    fail Invalid { message: `"min_shown" must be less than "max_shown"` }
+  }
+
+  Display { grid, rounding: entry.rounding, exact_zero: entry.exact_zero, min_shown, max_shown }
+}
+
 fn read_readout(entry: ReadoutEntry, must_be_safe: Bool) -> Readout {
   claim if succeeds {
     result.name == entry.name
       and result.column == (entry.column else entry.name)
       and result.display.rounding == entry.rounding
       and result.display.exact_zero == entry.exact_zero
+      and is_end_as_written(result.display.min_shown, entry.min_shown)
+      and is_end_as_written(result.display.max_shown, entry.max_shown)
   }
 
   claim if succeeds {
@@ -144,12 +177,7 @@ fn read_readout(entry: ReadoutEntry, must_be_safe: Bool) -> Readout {
 
   if entry.span is some(none) { fail Invalid { message: "\"span\" can't be null" } }
 
-  display = Display {
-    grid: read_grid(entry),
-    rounding: entry.rounding,
-    exact_zero: entry.exact_zero,
-  }
-
+  display = read_display(entry)
   safety = if must_be_safe { some(Safety(display, read_span(entry))) } else { none }
   amounts = if entry.hysteresis is some(listed) {
     listed_amounts(listed)

@@ -133,3 +133,30 @@ test "without a list, --safe also tries the largest safe amount, once" {
   // With these limits no amount is safe, or any is.
   expect added_by_safe(`"steps": [{"step": 1}], "max_error": ` + each("0.1", "10")).is_empty()
 }
+
+fn ends_refusal(ends: Str) -> Text {
+  steps_refusal(`[{"step": 0.5}, {"from": 300, "step": 10}], ` + ends)
+}
+
+test "an end is a value that the steps can show" {
+  field = each("min_shown", "max_shown")
+  expect ends_refusal("\"{field}\": " + each("-0", "299.5", "-990", "1e9", "-1e9", `"300"`))
+    == "accepted"
+  expect ends_refusal("\"{field}\": 0.25")
+    == "range: \"{field}\" 0.25 isn't a multiple of the step for its size, 0.5"
+  expect ends_refusal("\"{field}\": -305")
+    == "range: \"{field}\" -305 isn't a multiple of the step for its size, 10"
+}
+
+test "an end of any other shape is refused by name" {
+  field = each("min_shown", "max_shown")
+  expect ends_refusal("\"{field}\": null") == "range: \"{field}\" can't be null"
+  written = each("1000000010", "-1000000010", "0.0000001", `"full"`, "true", "[0]", `{}`)
+  expect ends_refusal("\"{field}\": {written}").starts_with("\"readouts[0].{field}\": ")
+}
+
+test "min_shown is less than max_shown" {
+  expect ends_refusal(`"min_shown": -1, "max_shown": -0.5`) == "accepted"
+  expect ends_refusal(`"min_shown": 5, "max_shown": ` + each("5", "4.5", "-10"))
+    == `range: "min_shown" must be less than "max_shown"`
+}
