@@ -2,7 +2,7 @@
 //
 // The model counts in quarters of a unit. So steps have from no places to two, and floats can write
 // every number exactly, without the program's own formatting.
-import ./amount { Distance }
+import ./amount { Distance, Source }
 import ./display { Display, Rounding }
 import ./grid { Band, Grid }
 import ./small { GridPlan, Value }
@@ -18,6 +18,7 @@ pub data ReadoutPlan {
   is_loose: Bool,  // Most drawn limits reject everything, so this adds room for a whole step.
   listed: List<small.Hysteresis>,
   room: (small.Hysteresis, small.Hysteresis),  // How far the span goes below and above the samples.
+  inset: (Move?, Move?),  // How far inside the lowest and the highest sample the gauge ends.
 } where listed.size <= 5
 
 // A move of none is a blank cell.
@@ -93,10 +94,16 @@ fn model_readout(
 ) -> ModelReadout {
   slack = if plan.is_loose { 7 } else { 0 }
   bands = plan.grid.grid().bands.map(band => Band { ..band, max_error: band.max_error + slack })
-  display = Display { grid: Grid { bands }, rounding: plan.rounding, exact_zero: plan.exact_zero }
+  sources = drives.flat_map(drive => sources_of(drive)).sorted()
+  ends = small.EndsPlan {
+    low: plan.inset.0.map(inset => Value((sources[0] + inset).clamp(-40, 40))),
+    high: plan.inset.1.map(inset => Value((sources[sources.size - 1] - inset).clamp(-40, 40))),
+  }
+
+  display =
+    ends.fit(Display { grid: Grid { bands }, rounding: plan.rounding, exact_zero: plan.exact_zero })
   amounts = List.filled_by(13, i => Distance(i)).filter(each => each == 0 or plan.listed.has(each))
   trials = small.model_trials(display, drives.map(drive => sources_of(drive)), amounts)
-  sources = drives.flat_map(drive => sources_of(drive)).sorted()
   span = (sources[0] - plan.room.0, sources[sources.size - 1] + plan.room.1 + 1)
   ModelReadout {
     name,
@@ -119,7 +126,13 @@ fn model_safety(display: Display, span: (Int, Int)) -> List<StepSafety> {
     max_error: band.max_error * per_quarter,
   })
 
-  fine = Display { ..display, grid: Grid { bands } }
+  fine = Display {
+    ..display,
+    grid: Grid { bands },
+    min_shown: display.min_shown.map(end => Source(end * per_quarter)),
+    max_shown: display.max_shown.map(end => Source(end * per_quarter)),
+  }
+
   values = small.values_of(display.grid).map(value => value * per_quarter)
   sources = List.filled_by((span.1 - span.0) * per_quarter + 1, i => span.0 * per_quarter + i)
   amounts = List.filled_by(endless / 2 + 1, i => 2 * i)
@@ -174,8 +187,13 @@ fn ModelReadout.rules(self) -> Text {
       + " \"max_error\": {number(band.max_error)}}"
   })
 
+  var ends = ""
+  if @display.min_shown is some(end) { ends += " \"min_shown\": {number(end)}," }
+  if @display.max_shown is some(end) { ends += " \"max_shown\": {number(end)}," }
+
   "\{\"name\": \"{@name}\", \"unit\": \"{@unit}\", \"rounding\": \"{@display.rounding.name}\","
     + " \"exact_zero\": {@display.exact_zero}, \"steps\": [{steps.join(", ")}],"
+    + ends
     + " \"span\": \{\"min\": {number(@span.0)}, \"max\": {number(@span.1)}},"
     + " \"hysteresis\": [{@listed.map(each => number(each)).join(", ")}]}"
 }
