@@ -286,3 +286,57 @@ pub proof fn noise_cannot_turn_a_replay_back(
     )
   }
 }
+
+spec fn Display.without_ends(self) -> Display {
+  Display { ..self, min_shown: none, max_shown: none }
+}
+
+// It makes no difference whether the digits go on from where they stopped, or from where they
+// would have been.
+proof fn stopping_early_changes_nothing(
+  display: Display,
+  shown: Shown,
+  usual: Shown,
+  source: Source,
+  hysteresis: Distance,
+) {
+  require display.grid.has(shown) and display.grid.has(usual)
+  require display.stop(shown) == display.stop(usual) and not display.must_show_zero(source)
+
+  claim display.next(shown, source, hysteresis)
+    == display.stop(display.without_ends().next(usual, source, hysteresis))
+}
+
+// Digits that would be past an end show that end, and all others are as they'd be with no ends.
+pub proof fn ends_only_stop_the_digits(
+  display: Display,
+  sources: [Source],
+  hysteresis: Distance,
+  at: Size,
+) {
+  require at < sources.size
+  decreases at
+
+  spec timeline = display.replay(sources, hysteresis)
+  spec usual = display.without_ends().replay(sources, hysteresis)
+  claim if display.is_past_an_end(usual[at]) and not display.must_show_zero(sources[at]) {
+    if display.max_shown is some(most) and usual[at] > most {
+      timeline[at] == most
+    } else {
+      display.min_shown == timeline[at]
+    }
+  } else {
+    timeline[at] == usual[at]
+  }
+
+  if at > 0 and not display.must_show_zero(sources[at]) {
+    ends_only_stop_the_digits(display, sources, hysteresis, at - 1)
+    stopping_early_changes_nothing(
+      display,
+      timeline[at - 1],
+      usual[at - 1],
+      sources[at],
+      hysteresis,
+    )
+  }
+}

@@ -15,9 +15,10 @@ spec fn is_held_down(
 ) -> Bool {
   value = source - limit - 1
   display.rounding is not :never_understate
-    and value >= display.round(span.min)
+    and value >= display.stop(display.round(span.min))
     and value >= -2 * largest
-    and hysteresis > margin_at(display, value, limit)
+    and (hysteresis > margin_at(display, value, limit)
+      or (display.top() is some(top) and top <= value))
 }
 
 proof fn too_low_means_held_down(
@@ -53,15 +54,22 @@ proof fn rounding_mirrors(display: Display, target: Target) {
   prove display.grid.has(-display.round(target))
 }
 
+proof fn stopping_mirrors(display: Display, shown: Shown) {
+  claim display.mirrored().stop(-shown) == -display.stop(shown)
+}
+
 // The most that the digits can show for a source, apart from an exact zero.
 spec fn highest(display: Display, span: Span, hysteresis: Distance, source: Source) -> Shown {
   delay = if display.rounding is :never_overstate { 0 } else { hysteresis }
-  display.round(min(span.max, source + delay))
+  display.stop(display.round(min(span.max, source + delay)))
 }
 
 // Whether a drive in the span could have put the digits there.
-spec fn is_reachable(display: Display, span: Span, shown: Int) -> Bool {
-  display.grid.has(shown) and display.round(span.min) <= shown <= display.round(span.max)
+spec fn is_reachable(display: Display, span: Span, shown: Shown) -> Bool {
+  display.grid.has(shown)
+    and display.stop(display.round(span.min))
+      <= display.stop(shown)
+      <= display.stop(display.round(span.max))
 }
 
 proof fn a_move_is_bounded(
@@ -77,13 +85,13 @@ proof fn a_move_is_bounded(
   spec low = lowest(display, span, hysteresis, source)
   spec high = highest(display, span, hysteresis, source)
   claim is_reachable(display, span, after)
-  claim low <= display.round(source) <= high
+  claim low <= display.stop(display.round(source)) <= high
   claim if display.must_show_zero(source) {
     after == 0
   } else {
     low <= after <= high
-      and (shown != display.round(span.min) or after == low)
-      and (shown != display.round(span.max) or after == high)
+      and (shown != display.first(span.min) or after == low)
+      and (shown != display.first(span.max) or after == high)
   }
 
   spec rise = source - if display.rounding is :never_understate { 0 } else { hysteresis }
@@ -96,7 +104,7 @@ proof fn a_move_is_bounded(
   rounding_keeps_order(display, span.min, rise)
   rounding_keeps_order(display, fall, span.max)
   rounding_keeps_order(display, span.max, fall)
-  prove low == max(display.round(span.min), display.round(rise))
+  prove low == display.stop(max(display.round(span.min), display.round(rise)))
   prove if source > shown { display.round(source) >= shown } else { display.round(source) <= shown }
 }
 
@@ -144,8 +152,8 @@ proof fn jumps_reach_the_bounds(
         or highest(display, span, hysteresis, source) - source > limit))
 
   rounding_keeps_order(display, span.min, span.max)
-  a_move_is_bounded(display, span, hysteresis, display.round(span.min), source)
-  a_move_is_bounded(display, span, hysteresis, display.round(span.max), source)
+  a_move_is_bounded(display, span, hysteresis, display.first(span.min), source)
+  a_move_is_bounded(display, span, hysteresis, display.first(span.max), source)
   prove every shown: Shown {
     display.is_within_limit(shown, source) == ((shown - source).abs() <= limit)
   }
@@ -166,6 +174,7 @@ proof fn too_high_is_too_low_in_a_mirror(
     jumps_reach_the_bounds(display, span, hysteresis, source, index)
     spec delay = if display.rounding is :never_overstate { 0 } else { hysteresis }
     rounding_mirrors(display, min(span.max, source + delay))
+    stopping_mirrors(display, display.round(min(span.max, source + delay)))
   }
 }
 
