@@ -30,8 +30,6 @@ proof fn too_low_means_held_down(
 ) {
   claim (source - lowest(display, span, hysteresis, source) > limit)
     == is_held_down(display, span, hysteresis, source, limit)
-
-  prove display.round(span.min) >= -2 * largest
 }
 
 proof fn first_or_widest_is_worst(
@@ -50,12 +48,6 @@ proof fn first_or_widest_is_worst(
 
 proof fn rounding_mirrors(display: Display, target: Target) {
   claim display.mirrored().round(-target) == -display.round(target)
-
-  prove display.grid.has(-display.round(target))
-}
-
-proof fn stopping_mirrors(display: Display, shown: Shown) {
-  claim display.mirrored().stop(-shown) == -display.stop(shown)
 }
 
 // The most that the digits can show for a source, apart from an exact zero.
@@ -174,7 +166,6 @@ proof fn too_high_is_too_low_in_a_mirror(
     jumps_reach_the_bounds(display, span, hysteresis, source, index)
     spec delay = if display.rounding is :never_overstate { 0 } else { hysteresis }
     rounding_mirrors(display, min(span.max, source + delay))
-    stopping_mirrors(display, display.round(min(span.max, source + delay)))
   }
 }
 
