@@ -84,8 +84,18 @@ If nothing is safe, the headline says `NO SETTING IS SAFE`, and that readout has
 | `max_error` | How far the digits may be from the source. A step's own limit replaces the readout's while the source is of that size. |
 | `hysteresis` | An optional list of amounts to try, such as `[0.5, 1]`. 0 is always tried. Without a list, it tries each amount of two significant digits, from about a hundredth of the finest step up to the loosest limit. |
 | `span` | The values that the source can take, ends included, such as `{"min": -40, "max": 60}`. `min` has to be less than `max`. Only `--safe` needs it, or uses it. |
+| `min_shown`, `max_shown` | Optional ends of the gauge, such as 0 and 100. Digits that would be past an end show that end. Each has to be a value that the steps can show, and `min_shown` has to be less than `max_shown`. |
 
-Numbers in the rules are from 0 to a billion, with at most six places. A span's ends may be as far below 0.
+Numbers in the rules are from 0 to a billion, with at most six places. The ends of a span or a gauge may be as
+far below 0.
+
+Plain rounding stops at the ends too, and every score, timeline and "safe up to" goes by the stopped digits. A
+source past an end is an ordinary sample, so 100 for 103 is an error of 3.
+
+An end gives way to `rounding` and to `exact_zero`:
+- `min_shown` has no effect with `never_overstate`, since 0 would overstate -0.3. The digits follow the source
+  down, and come back with the usual hysteresis. Nor has `max_shown` any effect with `never_understate`.
+- With `exact_zero`, a source of exactly 0 shows 0, even if that's past an end.
 
 ## Traces
 
@@ -101,11 +111,17 @@ so look in the summary for "has no samples for this readout".
 
 ## Using the result
 
-To get the same digits in the car, round the first sample plainly. For each later one, with hysteresis `h`:
+To get the same digits in the car, do this for each sample, with hysteresis `h`:
 
-    if exact_zero and source == 0:  shown = 0
-    else if source > shown:         shown = max(shown, round(source - h))    # h is 0 here for never_understate
-    else:                           shown = min(shown, round(source + h))    # h is 0 here for never_overstate
+    if exact_zero and source == 0:
+        shown = 0
+    else:
+        if it's the first:       shown = round(source)
+        else if source > shown:  shown = max(shown, round(source - h))    # h is 0 here for never_understate
+        else:                    shown = min(shown, round(source + h))    # h is 0 here for never_overstate
+
+        if there's a max_shown:  shown = min(shown, max_shown)            # leave this out for never_understate
+        if there's a min_shown:  shown = max(shown, min_shown)            # leave this out for never_overstate
 
 Without `--safe`, the error limit is checked only on the samples that you supply. So include drives in which
 each source both rises and falls, such as a recharge.
@@ -119,16 +135,18 @@ The display
 - A readout that never overstates is never above its source, one that never understates is never below
   it, and every value is on the step grid for its size.
 - A readout with `exact_zero` shows 0 whenever its source is 0.
+- Digits that would be past `min_shown` or `max_shown` show that end, unless it gives way as "Rules" says. All
+  other digits are just what they'd be with no ends, for the same drive and amount.
 - Wherever the digits turn back in a drive, the source has moved that way by more than the hysteresis
   since their last change. With `exact_zero`, that leaves out a change at a source of 0, and the next one.
 - The digits lag by no more than the hysteresis: each value is between the plain roundings of the source
-  less and plus that amount. They can stay that far behind for as long as the source rests, except at
-  an exact zero.
+  less and plus that amount, stopped at the ends. They can stay that far behind for as long as the source
+  rests. An exact zero is just 0.
 - With no hysteresis, each value is the closest one permitted, and a tie goes away from zero.
 
 The tuning
-- A readout has the rounding, `exact_zero`, steps and limits of its entry in the rules, and is tuned with those
-  on the samples in its own column. The amounts rise from 0, and if they're listed, they are just those and 0.
+- A readout has the rounding, `exact_zero`, ends, steps and limits of its entry in the rules, and is tuned with
+  those on the samples in its own column. The amounts rise from 0, and if they're listed, they are just those and 0.
 - An amount is rejected exactly when its replay breaks the error limit on some sample. The sample that's
   kept as the reason is the first such one, and the amount picked as the least that fails is the least.
 - A passing amount's reversals, changes and worst error are the true ones for its replays.
@@ -153,7 +171,8 @@ The output
 - The amount after "use hysteresis" is exactly the recommended one.
 - A timeline has a row for the first sample and for each change, and no others. A drive in the CSV has
   a row for every sample. Each row has its sample's time and source, and the value from the replay with
-  the recommended hysteresis, so that value keeps to the direction, the grid, the error limit and `exact_zero`.
+  the recommended hysteresis, so that value keeps to the direction, the grid, the error limit and `exact_zero`,
+  and to the ends where they don't give way.
 - In those rows, what the driver sees is written exactly, and so is a source of up to nine places. A
   longer source is written to nine, and its last digit may be one out: 99.30000000000001 is 99.300000001.
 
@@ -171,8 +190,8 @@ Only tested:
 - Against a slow model, on generated rules and traces run through the whole command: the exact sample at
   which the digits change, that each cell of a trace becomes the right sample, that every readout and
   trace is reported, the rest of the summary's text, `--trials`, the counts of plain changes, how many
-  places are written, and the exit codes 0 and 1. That's with and without `--safe`, where the model follows
-  every drive on a small grid, and covers the table of steps and its counts of samples.
+  places are written, and the exit codes 0 and 1. That's with and without ends, and with and without `--safe`,
+  where the model follows every drive on a small grid, and covers the table of steps and its counts of samples.
 - On generated numbers: that a source with more than nine places compares with the rules as it was written.
 - On generated traces: that columns that no readout uses make no difference to the samples, and that
   a source's heading in another case is refused.
@@ -181,5 +200,5 @@ Only tested:
   sweep has, and the tables' alignment.
 - Under simulated crashes and disk failures: that `--csv` replaces its file whole or not at all.
 - By scripts: the direction, grid, error limit and exact zeros in the CSV of a 100,000-row drive, that safe
-  amounts pass on it, that `--safe` is quick for the widest span, and that `--csv` writes to a pipe and prints
-  to standard output or error.
+  amounts pass on it, that the recipe for the car gives the same digits on it for a gauge with ends, that `--safe`
+  is quick for the widest span, and that `--csv` writes to a pipe and prints to standard output or error.

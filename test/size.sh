@@ -52,3 +52,40 @@ awk -F, -v rows="$rows" '
   }
   END { if (!broken) need(NR == 3 * rows + 1, "samples are missing") }
 ' timeline.csv
+
+# README.md's recipe for the car gives the same digits, for a gauge that the drive leaves at both ends.
+cat > ends.json <<'END'
+{"readouts": [{
+  "name": "speed", "rounding": "never_understate", "exact_zero": true, "max_error": 6,
+  "steps": [{"step": 1}], "min_shown": 15, "max_shown": 120
+}, {
+  "name": "outside", "rounding": "nearest", "max_error": 2,
+  "steps": [{"step": 0.5}], "min_shown": -7, "max_shown": 7
+}]}
+END
+"$PROGRAM" ends.json drive.csv --csv timeline.csv > report
+advice() { sed -n "s/^$1 (.*): use hysteresis //p" report; }
+awk -F, -v rows="$rows" -v speed="$(advice speed)" -v outside="$(advice outside)" '
+  function millionths(x) { return int(x * 1e6 + (x < 0 ? -0.5 : 0.5)) }
+  function min(a, b) { return a < b ? a : b }
+  function max(a, b) { return a > b ? a : b }
+  function round(x) {
+    if (is_speed) return (int(x / 1e6) + (x % 1e6 > 0)) * 1e6
+    return int(x / 5e5 + (x < 0 ? -0.5 : 0.5)) * 5e5
+  }
+  NR == 1 { next }
+  {
+    is_speed = $1 == "speed"; source = millionths($4); h = millionths(is_speed ? speed : outside)
+    if (is_speed && source == 0) shown = 0
+    else {
+      if ($1 != readout) shown = round(source)
+      else if (source > shown) shown = max(shown, round(source - (is_speed ? 0 : h)))
+      else shown = min(shown, round(source + h))
+      if (!is_speed) shown = min(shown, 7e6)
+      shown = max(shown, is_speed ? 15e6 : -7e6)
+    }
+    readout = $1
+  }
+  millionths($6) != shown { print "the recipe gives " shown / 1e6 ": " $0; broken = 1; exit }
+  END { exit broken || NR != 2 * rows + 1 }
+' timeline.csv
