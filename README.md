@@ -128,27 +128,34 @@ each source both rises and falls, such as a recharge.
 
 ## What's proved, and what's tested
 
-These are proved for any rules and samples, once they've been read as numbers. `stet prove --list-claims`
-has the exact statements.
+The rules below are proved for any readout and any samples. `stet prove --list-claims` has the exact statements.
+They share three gaps:
+- Reading the files is only tested. That includes finding each readout's column, pairing a sample with its
+  time, and comparing a source of more than nine places as it was written.
+- Of the output, only what's under "The output" is proved, and only before it's escaped, laid out and written.
+  So the scores and the "safe up to" amounts are proved to be worked out correctly, but printing them is only
+  tested. So are the exit code, and that no readout or trace is left out of the report or the CSV.
+- The proofs cover runs that finish. They don't rule out a crash, such as from running out of memory.
 
 The display
 - A readout that never overstates is never above its source, one that never understates is never below
   it, and every value is on the step grid for its size.
 - A readout with `exact_zero` shows 0 whenever its source is 0.
-- Digits that would be past `min_shown` or `max_shown` show that end, unless it gives way as "Rules" says. All
-  other digits are just what they'd be with no ends, for the same drive and amount.
+- Digits that would be past `min_shown` or `max_shown` show that end, with three exceptions: a readout that never
+  overstates ignores `min_shown`, one that never understates ignores `max_shown`, and `exact_zero` outranks both
+  ends. All other digits are just what they'd be with no ends, for the same drive and amount.
 - Wherever the digits turn back in a drive, the source has moved that way by more than the hysteresis
-  since their last change. With `exact_zero`, that leaves out a change at a source of 0, and the next one.
-- The digits lag by no more than the hysteresis: each value is between the plain roundings of the source
-  less and plus that amount, stopped at the ends. They can stay that far behind for as long as the source
-  rests. An exact zero is just 0.
+  since their last change. With `exact_zero`, that doesn't hold for a change at a source of 0, or the next one.
+- The digits lag by no more than the hysteresis. Apart from an exact zero, each value is between what plain
+  rounding gives for the source minus that amount, and for the source plus it. They can stay that far behind
+  for as long as the source rests.
 - With no hysteresis, each value is the closest one permitted, and a tie goes away from zero.
 
 The tuning
 - A readout has the rounding, `exact_zero`, ends, steps and limits of its entry in the rules, and is tuned with
   those on the samples in its own column. The amounts rise from 0, and if they're listed, they are just those and 0.
-- An amount is rejected exactly when its replay breaks the error limit on some sample. The sample that's
-  kept as the reason is the first such one, and the amount picked as the least that fails is the least.
+- An amount is rejected exactly when its replay breaks the error limit on some sample, and the first such
+  sample is the reason. "The least that fails" is the smallest amount that was tried and rejected.
 - A passing amount's reversals, changes and worst error are the true ones for its replays.
 - Of the amounts that are tried and pass, none has fewer reversals than the steadiest, and no smaller
   one has as few. Without `--safe`, that one is recommended. So if plain rounding passes and never reverses,
@@ -159,32 +166,25 @@ With `--safe`
 - Each readout has the span of its entry in the rules, and isn't tuned if a sample is outside it.
 - No drive that stays in the span breaks the error limit with the recommended amount.
 - "Safe up to" is exact: no such drive breaks the limit with that amount, and one does with a millionth more.
-  `none` and `any` are as exact, and so is each step's own amount. One is worked out for each step that the
-  span reaches. Putting each in its place in the summary is only tested.
+  `none` means that 0 isn't safe, and `any` that a billion is. Each step that the span reaches has its own
+  amount, which is just as exact.
 - Of the safe amounts that are tried, none has fewer reversals than the recommended one, and no smaller one
   has as few. Something is recommended exactly when 0 is safe. Without a list, a "safe up to" that's a
   number is tried.
-- A drive here is any list of sources as the program reads them, to nine places. That longer ones compare
-  with the rules as they were written is only tested.
 
 The output
 - The amount after "use hysteresis" is exactly the recommended one.
 - A timeline has a row for the first sample and for each change, and no others. A drive in the CSV has
   a row for every sample. Each row has its sample's time and source, and the value from the replay with
-  the recommended hysteresis, so that value keeps to the direction, the grid, the error limit and `exact_zero`,
-  and to the ends where they don't give way.
+  the recommended hysteresis. So that value keeps to the error limit, and to the rules under "The display".
 - In those rows, what the driver sees is written exactly, and so is a source of up to nine places. A
   longer source is written to nine, and its last digit may be one out: 99.30000000000001 is 99.300000001.
 
 The files
-- A run writes at most one file, the CSV. Before it does, it has found that the file is missing, is empty,
-  isn't an ordinary file, or begins with the export's heading line. That doesn't cover what another program
-  writes there between the check and the end of the save. Nor does it cover the names of standard output and
-  error, which aren't checked. Telling those from other names is only tested.
-
-The proofs start after the JSON and CSV are parsed and each number is read. They stop at the text of each
-line and cell, before it's escaped, laid out and written. They cover runs that finish, and don't rule out
-a crash, such as from running out of memory.
+- A run writes at most one file, the CSV. It first checks that the file is missing, is empty, isn't an ordinary
+  file, or begins with the export's heading line. What another program writes there after the check can be lost.
+- Standard output and error, such as `--csv /dev/stdout`, are written without that check. That no other name
+  skips it is only tested.
 
 Only tested:
 - Against a slow model, on generated rules and traces run through the whole command: the exact sample at
