@@ -142,8 +142,8 @@ The display
   it, and every value is on the step grid for its size.
 - A readout with `exact_zero` shows 0 whenever its source is 0.
 - Digits that would be past `min_shown` or `max_shown` show that end, with three exceptions: a readout that never
-  overstates ignores `min_shown`, one that never understates ignores `max_shown`, and `exact_zero` outranks both
-  ends. All other digits are just what they'd be with no ends, for the same drive and amount.
+  overstates ignores `min_shown`, one that never understates ignores `max_shown`, and with `exact_zero` a source
+  of 0 always shows 0. All other digits are just what they'd be with no ends, for the same drive and amount.
 - Wherever the digits turn back in a drive, the source has moved that way by more than the hysteresis
   since their last change. With `exact_zero`, that doesn't hold for a change at a source of 0, or the next one.
 - The digits lag by no more than the hysteresis. Apart from an exact zero, each value is between what plain
