@@ -42,3 +42,45 @@ with `"steps": [{"step": 1}]`.
   shell had opened that file as the standard stream that `--csv` named, as with `1<> file`.
 - Size: two million rows took 17 s and 280 MB, 5,000 traces 5 s, and a thousand readouts 2 s. A thousand steps
   took 13 s on 100,000 rows.
+
+## 2027-01-07, again, at afb6398
+
+No bug found. This review looked where the one above didn't.
+
+### For the owner to decide
+README.md or NOTES.md allows each of these, but each could hurt a user. The worst is first. Unless it says
+otherwise, each was run with `nearest`, `max_error` 2 and `"steps": [{"step": 1}]`.
+
+1. **The advice can flicker as badly as ever in a car that uses floats.** The least amount that works often puts
+   a sample exactly on a threshold. With steps of 0.1 and `max_error` 0.2, forty samples that alternate 2.3 and
+   2.4 get hysteresis 0.05, for one change. README.md's recipe agrees in exact fractions. In 64-bit floats, with
+   `round(x)` as `floor(x * 10 + 0.5) / 10`, it changes 39 times, as plain rounding does. So do 41 of the 400 such
+   pairs from 0 to 40. Should the recipe say that it needs exact arithmetic, or the advice leave some room?
+2. **A full battery can stay on 99, and a flat one on 1.** With `--safe`, and both the span and the ends from 0 to
+   100, the drives 97, 98.2, 96.8, 98.2, 99, 100, 100, 100 and 3, 2, 1, 0, 0 get 0.7, and end on 99 and on 1. With
+   that amount, no source in the span can move the digits onto either end. `exact_zero` is the cure at 0, but
+   there's none at 100. Should a source that reaches an end show that end?
+3. **The default amounts can miss the only ones that help.** With `max_error` 1.6, the drives 50, 51.6, 49.35,
+   51.6, 49.35 and 50, 51.65 get "use hysteresis 0", and keep all three reversals. A listed 1.15 passes with none,
+   but the default amounts go from 1.1 to 1.2. They were settled in an earlier ticket, so this is just their cost.
+4. **`--csv` can lose what isn't an export, in two ways.** Both exit 0. A drive that was copied onto the output's
+   name while a 68 MB export was being written was replaced. And a file that only begins as an export is replaced
+   whole: after `--csv /dev/stdout > x` and `echo notes >> x`, `--csv x` drops the report and the notes.
+5. **Ditto marks in a column of notes hide a sample.** Under `time,b,note`, the rows `1,2,"` and `2,50,"` are one
+   row of valid CSV, with a line break in its note. So 50 is never scored or checked, and nothing says so.
+
+### What was tried
+- 1,000 random readouts on up to three drives, a third of them with `--safe`, each run again with one thing
+  changed: the traces in reverse order, one trace given four times, each sample doubled with a blank between,
+  everything negated, everything times 1,000, and the advice given back as the `hysteresis` list. The advice
+  always agreed, and so did the timelines in the four cases that keep the same rows.
+- Arguments: `-`, empty and repeated options, folders, `<(…)`, and a closed or full standard output. File names
+  with commas, quotes, line breaks, other scripts, bytes that aren't UTF-8, and a path of 3,500 characters.
+- Traces: notes that look like rows, line numbers after blank lines and quoted line breaks, negative and 22-digit
+  times, and two readouts that each have the other's name as their `column`.
+- `--csv` while busy: SIGINT, SIGTERM, SIGHUP and SIGKILL, a short run during a long one, a trace emptied during
+  the write, and a link to a drive under the temporary file's name. The export was always the old one or a whole
+  new one. A killed run leaves a hidden `.saving~` file, which the next export to that name clears.
+- Size: two million rows of three readouts whose digits nearly always change took 19 s and 850 MB with `--csv`,
+  where README.md says about 300 MB. 20,000 columns took 0.2 s, 200,000 listed amounts 2 s, the longest default
+  sweep 9 s on 500,000 rows, and `--safe` with 40,000 steps and a loose limit 6 s.
