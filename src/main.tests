@@ -1065,3 +1065,48 @@ test "an end gives way to the rounding direction and to an exact 0" with scenari
     expect read_file("out.csv") == expected
   })
 }
+
+test "an end that can't be kept is refused, and there's no report or CSV" with scenarios {
+  with_tool(() => {
+    write_file(
+      "ends.json",
+      `
+        {"readouts": [{
+          "name": "battery", "rounding": "never_overstate", "max_error": 3, "steps": [{"step": 1}],
+          "min_shown": 0, "max_shown": 100
+        }]}
+        `,
+    )
+    write_file("d.csv", "time,battery\n0,1.2\n1,0.9\n2,1.9\n3,0.9\n4,-0.3\n5,0.2\n6,0.5\n7,0.6\n")
+    expect run_command("ends.json d.csv --csv out.csv")
+      == refused(`ends.json: battery: "min_shown" can't be kept with "never_overstate"`)
+
+    // These samples are nowhere near an end.
+    write_file(
+      "ends.json",
+      `
+        {"readouts": [{
+          "name": "battery", "rounding": "never_understate", "max_error": 2, "steps": [{"step": 1}],
+          "min_shown": 0, "max_shown": 100
+        }]}
+        `,
+    )
+    write_file("d.csv", "time,battery\n0,50.2\n1,49.8\n")
+    expect run_command("ends.json d.csv --csv out.csv")
+      == refused(`ends.json: battery: "max_shown" can't be kept with "never_understate"`)
+
+    write_file(
+      "ends.json",
+      `
+        {"readouts": [{
+          "name": "battery", "rounding": "nearest", "max_error": 5, "steps": [{"step": 1}],
+          "min_shown": 5, "exact_zero": true
+        }]}
+        `,
+    )
+    write_file("d.csv", "time,battery\n0,0.1\n1,0\n2,0.1\n3,0\n")
+    expect run_command("ends.json d.csv --csv out.csv")
+      == refused(`ends.json: battery: a "min_shown" above 0 can't be kept with "exact_zero"`)
+    expect read_file("out.csv") is none
+  })
+}
