@@ -37,16 +37,13 @@ pub spec fn Display.may_round_to(self, shown: Int, source: Int) -> Bool {
     and (@rounding is not :never_understate or shown >= source)
 }
 
-// Whether `shown` is past an end that it has to stop at: see `Display.bottom`.
 pub spec fn Display.is_past_an_end(self, shown: Int) -> Bool {
-  (@min_shown is some(least) and shown < least and @rounding is not :never_overstate)
-    or (@max_shown is some(most) and shown > most and @rounding is not :never_understate)
+  (@min_shown is some(least) and shown < least) or (@max_shown is some(most) and shown > most)
 }
 
-// Whether `shown` keeps to the grid, the direction and the ends. An exact zero may be past an end.
+// Whether `shown` keeps to the grid, the direction and the ends.
 pub spec fn Display.may_show(self, shown: Int, source: Int) -> Bool {
-  @may_round_to(shown, source)
-    and (not @is_past_an_end(shown) or (@must_show_zero(source) and shown == 0))
+  @may_round_to(shown, source) and not @is_past_an_end(shown)
 }
 
 // Whether nothing that may be shown is closer to the source than `shown`.
