@@ -1,12 +1,7 @@
 # Notes
 
 ## Open questions about the spec
-- Should an end of the gauge outrank the rounding direction? The ticket for `min_shown` and `max_shown`
-  doesn't say so, and so rule 1 stands: a flat battery that never overstates still shows -1 for -0.3, whatever
-  its `min_shown`. Rule 5 then keeps it at -1 until the source clears 0 by the hysteresis, since a 0 shown any
-  sooner could flicker straight back. So `min_shown` never moves the digits of a readout that never overstates,
-  nor `max_shown` those of one that never understates. Both are still accepted and checked.
-- Should an end outrank `exact_zero`? Rule 8 stands too: with a `min_shown` of 5, a source of exactly 0 shows 0.
+None.
 
 ## Rules that must always hold
 1. A readout marked as never overstating is never above its source value, and one marked as never
@@ -23,8 +18,7 @@
 9. With `--safe`, no drive that stays in the span can break the error limit with the amount that I'm told
    to use.
 10. "Safe up to" is exact: that amount is safe, and a millionth more isn't.
-11. Digits that would be above `max_shown` show `max_shown`, and those that would be below `min_shown` show
-    `min_shown`. That gives way only to rules 1, 5 and 8, as the open questions say.
+11. The digits are never past an end. An end that rule 1 or 8 could take them past is refused.
 12. For the same drive and amount, digits that would be between the ends without them are the same with them.
     So a readout with no ends is never stopped.
 
@@ -46,7 +40,8 @@
   a readout with none in any trace, stops the run.
 - An unknown or repeated field in the rules, or two readouts with one name, stops the run.
 - `"span": null` is a bad span, and not a missing one. Like any number in the rules, an end may be in quotes.
-- `min_shown` and `max_shown` may be in quotes too. They needn't be inside the span, or on either side of 0.
+- `min_shown` and `max_shown` may be in quotes too. They needn't be inside the span, or, without
+  `exact_zero`, on either side of 0.
 - With `--safe`, a readout's span covers only its own samples, even if another readout has the same column.
   Of several samples outside a span, the first is named, going by readout and then by trace.
 - `"hysteresis": []` is a list, so `--safe` adds no amount to it.

@@ -92,10 +92,10 @@ far below 0.
 Plain rounding stops at the ends too, and every score, timeline and "safe up to" goes by the stopped digits. A
 source past an end is an ordinary sample, so 100 for 103 is an error of 3.
 
-An end gives way to `rounding` and to `exact_zero`:
-- `min_shown` has no effect with `never_overstate`, since 0 would overstate -0.3. The digits follow the source
-  down, and come back with the usual hysteresis. Nor has `max_shown` any effect with `never_understate`.
-- With `exact_zero`, a source of exactly 0 shows 0, even if that's past an end.
+`rounding` and `exact_zero` outrank an end. So an end that can't be kept is bad input, whatever the samples:
+- `min_shown` with `never_overstate`, since 0 would overstate -0.3
+- `max_shown` with `never_understate`
+- a `min_shown` above 0, or a `max_shown` below 0, with `exact_zero`.
 
 ## Traces
 
@@ -120,8 +120,8 @@ To get the same digits in the car, do this for each sample, with hysteresis `h`:
         else if source > shown:  shown = max(shown, round(source - h))    # h is 0 here for never_understate
         else:                    shown = min(shown, round(source + h))    # h is 0 here for never_overstate
 
-        if there's a max_shown:  shown = min(shown, max_shown)            # leave this out for never_understate
-        if there's a min_shown:  shown = max(shown, min_shown)            # leave this out for never_overstate
+        if there's a max_shown:  shown = min(shown, max_shown)
+        if there's a min_shown:  shown = max(shown, min_shown)
 
 Without `--safe`, the error limit is checked only on the samples that you supply. So include drives in which
 each source both rises and falls, such as a recharge.
@@ -141,9 +141,8 @@ The display
 - A readout that never overstates is never above its source, one that never understates is never below
   it, and every value is on the step grid for its size.
 - A readout with `exact_zero` shows 0 whenever its source is 0.
-- Digits that would be past `min_shown` or `max_shown` show that end, with three exceptions: a readout that never
-  overstates ignores `min_shown`, one that never understates ignores `max_shown`, and with `exact_zero` a source
-  of 0 always shows 0. All other digits are just what they'd be with no ends, for the same drive and amount.
+- The digits are never past `min_shown` or `max_shown`. Those that would be show that end, and all others are just
+  what they'd be with no ends, for the same drive and amount.
 - Wherever the digits turn back in a drive, the source has moved that way by more than the hysteresis
   since their last change. With `exact_zero`, that doesn't hold for a change at a source of 0, or the next one.
 - The digits lag by no more than the hysteresis. Apart from an exact zero, each value is between what plain

@@ -18,6 +18,7 @@ pub data Display {
   where is_end_of(grid, min_shown)
     and is_end_of(grid, max_shown)
     and are_in_order(min_shown, max_shown)
+    and find_clash(rounding, exact_zero, min_shown, max_shown) is none
 
 fn is_end_of(grid: Grid, end: Source?) -> Bool {
   if end is some(value) { grid.can_show(value) } else { true }
@@ -25,6 +26,27 @@ fn is_end_of(grid: Grid, end: Source?) -> Bool {
 
 pub fn are_in_order(min_shown: Source?, max_shown: Source?) -> Bool {
   if min_shown is some(least) and max_shown is some(most) { least < most } else { true }
+}
+
+// The direction and `exact_zero` outrank an end, so some source would take the digits past it.
+pub table Clash   | message: Str {
+  min_overstates  | `"min_shown" can't be kept with "never_overstate"`
+  max_understates | `"max_shown" can't be kept with "never_understate"`
+  min_above_zero  | `a "min_shown" above 0 can't be kept with "exact_zero"`
+  max_below_zero  | `a "max_shown" below 0 can't be kept with "exact_zero"`
+}
+
+pub fn find_clash(
+  rounding: Rounding,
+  exact_zero: Bool,
+  min_shown: Source?,
+  max_shown: Source?,
+) -> Clash? {
+  if min_shown is not none and rounding is :never_overstate { return :min_overstates }
+  if max_shown is not none and rounding is :never_understate { return :max_understates }
+  if exact_zero and min_shown is some(least) and least > 0 { return :min_above_zero }
+  if exact_zero and max_shown is some(most) and most < 0 { return :max_below_zero }
+  none
 }
 
 // Whether 0 has to be shown for this source, whatever the hysteresis.
@@ -69,19 +91,6 @@ pub fn Display.round(self, target: Target) -> Shown {
   }
 }
 
-// Returns the value that stops the digits from going lower, if there is one.
-//
-// Digits that never overstate have to follow their source below `min_shown`. On the way back they
-// wait for the hysteresis as usual, or the least noise would take them below it again.
-pub fn Display.bottom(self) -> Source? {
-  if @rounding is :never_overstate { none } else { @min_shown }
-}
-
-// The same for going higher.
-pub fn Display.top(self) -> Source? {
-  if @rounding is :never_understate { none } else { @max_shown }
-}
-
 pub fn Display.stop(self, shown: Shown) -> Shown {
   claim not @is_past_an_end(result)
   claim if @is_past_an_end(shown) {
@@ -90,17 +99,18 @@ pub fn Display.stop(self, shown: Shown) -> Shown {
     result == shown
   }
 
-  if @bottom() is some(least) and shown < least { return least }
-  if @top() is some(most) and shown > most { return most }
+  if @min_shown is some(least) and shown < least { return least }
+  if @max_shown is some(most) and shown > most { return most }
   shown
 }
 
 // Returns what a drive that starts at `source` shows first.
 pub fn Display.first(self, source: Source) -> Shown {
   claim @may_show(result, source) and @is_closest(result, source)
-  claim result == if @must_show_zero(source) { 0 } else { @stop(@round(source)) }
+  claim result == @stop(@round(source))
+  claim if @must_show_zero(source) { result == 0 }
 
-  if @exact_zero and source == 0 { 0 } else { @stop(@round(source)) }
+  @stop(@round(source))
 }
 
 // Returns the least target that rounds to the top of a gap.
@@ -316,7 +326,7 @@ pub proof fn ends_only_stop_the_digits(
 
   spec timeline = display.replay(sources, hysteresis)
   spec usual = display.without_ends().replay(sources, hysteresis)
-  claim if display.is_past_an_end(usual[at]) and not display.must_show_zero(sources[at]) {
+  claim if display.is_past_an_end(usual[at]) {
     if display.max_shown is some(most) and usual[at] > most {
       timeline[at] == most
     } else {

@@ -26,32 +26,21 @@ test "only an exact 0 overrides the hysteresis" {
   expect display.replay([15, 1, 0, 1, -1, 0], 12) == [20, 20, 0, 10, 10, 0]
 }
 
-fn from_20_to_100(rounding: Rounding) -> Display {
-  Display { ..in_tens(rounding), min_shown: 20, max_shown: 100 }
+fn from_20_to_100() -> Display {
+  Display { ..in_tens(:nearest), min_shown: 20, max_shown: 100 }
 }
 
 test "the digits stop at the ends, from the first sample on" {
-  expect from_20_to_100(:nearest).replay([117, 104, 106, 3, 16, 14], each(0, 3))
+  expect from_20_to_100().replay([117, 104, 106, 3, 16, 14], each(0, 3))
     == [100, 100, 100, 20, 20, 20]
-  expect from_20_to_100(:never_overstate).replay([117, 99, 112], 3) == [100, 90, 100]
-  expect from_20_to_100(:never_understate).replay([3, 21, 8], 3) == [20, 30, 20]
+  expect Display { ..in_tens(:never_overstate), max_shown: 100 }.replay([117, 99, 112], 3)
+    == [100, 90, 100]
+  expect Display { ..in_tens(:never_understate), min_shown: 20 }.replay([3, 21, 8], 3)
+    == [20, 30, 20]
 }
 
 test "a source that's past an end counts in full against the hysteresis" {
-  expect from_20_to_100(:nearest).replay([90, 102, 103], 8) == [90, 90, 100]
-}
-
-test "an end gives way to the direction, and doesn't bring the flicker back" {
-  expect from_20_to_100(:never_overstate).replay([21, 19, 21, 19, 23, 5], 3)
-    == [20, 10, 10, 10, 20, 0]
-  expect from_20_to_100(:never_understate).replay([99, 101, 99, 101, 97, 115], 3)
-    == [100, 110, 110, 110, 100, 120]
-}
-
-test "an end gives way to an exact 0, and only while the source is there" {
-  display = Display { ..from_20_to_100(each(:nearest, :never_understate)), exact_zero: true }
-  expect display.replay([0, 1, 0, -1, 0, 0], each(0, 12)) == [0, 20, 0, 20, 0, 0]
-  expect display.mirrored().replay([0, -1, 0, 1], each(0, 12)) == [0, -20, 0, -20]
+  expect from_20_to_100().replay([90, 102, 103], 8) == [90, 90, 100]
 }
 
 test "a drive with no samples shows nothing" { expect in_tens(:nearest).replay([], 3).is_empty() }

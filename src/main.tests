@@ -1034,38 +1034,6 @@ test "a bad end is named, and there's no report or CSV" with scenarios {
   })
 }
 
-test "an end gives way to the rounding direction and to an exact 0" with scenarios {
-  with_tool(() => {
-    write_file(
-      "ends.json",
-      `
-        {"readouts": [{
-          "name": "battery", "rounding": "never_overstate", "max_error": 2, "steps": [{"step": 1}],
-          "min_shown": 0, "max_shown": 100, "hysteresis": [0.5]
-        }, {
-          "name": "speed", "rounding": "never_understate", "max_error": 5, "steps": [{"step": 1}],
-          "exact_zero": true, "min_shown": 5, "max_shown": 200, "hysteresis": []
-        }]}
-        `,
-    )
-    write_file("drive.csv", "time,battery,speed\n0,0.2,0\n1,-0.1,0.3\n2,0.2,200.4\n3,-0.1,0\n")
-    expected = """
-      readout,trace,time,source,plain,shown
-      battery,drive.csv,0,0.2,0,0
-      battery,drive.csv,1,-0.1,-1,-1
-      battery,drive.csv,2,0.2,0,-1
-      battery,drive.csv,3,-0.1,-1,-1
-      speed,drive.csv,0,0,0,0
-      speed,drive.csv,1,0.3,5,5
-      speed,drive.csv,2,200.4,201,201
-      speed,drive.csv,3,0,0,0
-
-      """
-    expect run_command("ends.json drive.csv --csv out.csv").exit_code == 0
-    expect read_file("out.csv") == expected
-  })
-}
-
 test "an end that can't be kept is refused, and there's no report or CSV" with scenarios {
   with_tool(() => {
     write_file(

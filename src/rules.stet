@@ -1,7 +1,7 @@
 // Reads the rules file, and refuses rules that don't make a grid.
 import json { Json }
 import ./amount { Distance, Source, millionth }
-import ./display { Display, Rounding, are_in_order }
+import ./display { Display, Rounding, are_in_order, find_clash }
 import ./grid { Band, Grid }
 import ./safety { Safety, Span, up_to }
 import ./sweep
@@ -133,6 +133,10 @@ fn read_display(entry: ReadoutEntry) -> Display {
   max_shown = read_end("max_shown", entry.max_shown, grid)
   if not are_in_order(min_shown, max_shown) {
     fail Invalid { message: `"min_shown" must be less than "max_shown"` }
+  }
+
+  if find_clash(entry.rounding, entry.exact_zero, min_shown, max_shown) is some(clash) {
+    fail Invalid { message: clash.message }
   }
 
   Display { grid, rounding: entry.rounding, exact_zero: entry.exact_zero, min_shown, max_shown }

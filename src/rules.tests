@@ -160,3 +160,37 @@ test "min_shown is less than max_shown" {
   expect ends_refusal(`"min_shown": 5, "max_shown": ` + each("5", "4.5", "-10"))
     == `range: "min_shown" must be less than "max_shown"`
 }
+
+test "an end is refused exactly if the digits for some source would have to be past it" {
+  rounding = each(Rounding.all)
+  exact_zero = each(false, true)
+  min_shown: Int? = each(none, -2, -1, 0, 1)
+  max_shown: Int? = each(none, -1, 0, 1, 2)
+  if min_shown is some(least) and max_shown is some(most) and least >= most { return }
+
+  var fields = `"max_error": 1, "steps": [{"step": 1}],`
+    + " \"rounding\": \"{rounding.name}\", \"exact_zero\": {exact_zero}"
+  if min_shown is some(end) { fields += ", \"min_shown\": {end}" }
+  if max_shown is some(end) { fields += ", \"max_shown\": {end}" }
+
+  // Each of these is an end, and a rule that leaves some source nothing to show inside it.
+  var clashes = List<(Str, Str)>()
+  for source in -3..=3 {
+    if min_shown is some(end) and source < end {
+      if rounding is :never_overstate { clashes.push(("min_shown", rounding.name)) }
+      if exact_zero and source == 0 { clashes.push(("min_shown", "exact_zero")) }
+    }
+
+    if max_shown is some(end) and source > end {
+      if rounding is :never_understate { clashes.push(("max_shown", rounding.name)) }
+      if exact_zero and source == 0 { clashes.push(("max_shown", "exact_zero")) }
+    }
+  }
+
+  message = refusal(file_with(fields))
+  if clashes.is_empty() {
+    expect message == "accepted"
+  } else {
+    expect clashes.any(((end, rule)) => message.contains(end) and message.contains(rule))
+  }
+}

@@ -152,7 +152,7 @@ fn margin_below(
   if display.rounding is :never_understate or low > high or first > last { return largest }
 
   // No amount lets the digits rise past the top of the gauge.
-  if display.top() is some(top) and top <= last { return -1 }
+  if display.max_shown is some(top) and top <= last { return -1 }
 
   // A larger source only helps the digits out of a gap, so each gap is worst for its least source.
   // After the first gap, that's the same distance above each, and so the widest is worst.

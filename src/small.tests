@@ -26,13 +26,21 @@ pub fn GridPlan.grid(self) -> Grid {
 
 pub data EndsPlan { low: Value? = none, high: Value? = none }
 
-// Gives a display the values of its grid that are at or just outside the planned ends.
+// Gives a display the values of its grid that are at or just outside the planned ends. The rules
+// refuse an end that can't be kept, so that one is left out, or for an exact zero, moved to 0.
 pub fn EndsPlan.fit(self, display: Display) -> Display {
   values = values_of(display.grid)
-  (low, high) = if @low is some(a) and @high is some(b) {
+  var (low, high) = if @low is some(a) and @high is some(b) {
     (some(min(a, b)), some(max(a, b) + 1))
   } else {
     (@low, @high.map(end => Int(end)))
+  }
+
+  if display.rounding is :never_overstate { low = none }
+  if display.rounding is :never_understate { high = none }
+  if display.exact_zero {
+    low = low.map(end => min(end, 0))
+    high = high.map(end => max(end, 0))
   }
 
   Display {
@@ -59,7 +67,7 @@ pub fn model_replay(display: Display, sources: [Value], hysteresis: Int) -> List
   for index, source in sources {
     extra = if index == 0 { 0 } else { hysteresis }
     at = model_move(display, values, at, source, extra)
-    timeline.push(model_stop(display, values[at], source))
+    timeline.push(model_stop(display, values[at]))
   }
 
   timeline
@@ -67,16 +75,9 @@ pub fn model_replay(display: Display, sources: [Value], hysteresis: Int) -> List
 
 // Returns what's shown where the digits would be `value`. Unlike the program, the model goes on
 // from `value`, and not from what's shown.
-fn model_stop(display: Display, value: Int, source: Int) -> Int {
-  if display.exact_zero and source == 0 { return value }
-  if display.max_shown is some(end) and value > end and display.rounding is not :never_understate {
-    return end
-  }
-
-  if display.min_shown is some(end) and value < end and display.rounding is not :never_overstate {
-    return end
-  }
-
+fn model_stop(display: Display, value: Int) -> Int {
+  if display.max_shown is some(end) and value > end { return end }
+  if display.min_shown is some(end) and value < end { return end }
   value
 }
 
@@ -104,7 +105,7 @@ pub fn model_broken_bands(
     for source in sources {
       at = model_move(display, values, start, source, extra)
       band = band_for(display.grid, source)
-      shown = model_stop(display, values[at], source)
+      shown = model_stop(display, values[at])
       if (shown - source).abs() > band.max_error { broken.add(band.from) }
       reached.push_unique(at)
     }

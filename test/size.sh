@@ -57,7 +57,7 @@ awk -F, -v rows="$rows" '
 cat > ends.json <<'END'
 {"readouts": [{
   "name": "speed", "rounding": "never_understate", "exact_zero": true, "max_error": 6,
-  "steps": [{"step": 1}], "min_shown": 15, "max_shown": 120
+  "steps": [{"step": 1}], "min_shown": 0
 }, {
   "name": "outside", "rounding": "nearest", "max_error": 2,
   "steps": [{"step": 0.5}], "min_shown": -7, "max_shown": 7
@@ -82,7 +82,7 @@ awk -F, -v rows="$rows" -v speed="$(advice speed)" -v outside="$(advice outside)
       else if (source > shown) shown = max(shown, round(source - (is_speed ? 0 : h)))
       else shown = min(shown, round(source + h))
       if (!is_speed) shown = min(shown, 7e6)
-      shown = max(shown, is_speed ? 15e6 : -7e6)
+      shown = max(shown, is_speed ? 0 : -7e6)
     }
     readout = $1
   }

@@ -18,7 +18,7 @@ spec fn is_held_down(
     and value >= display.stop(display.round(span.min))
     and value >= -2 * largest
     and (hysteresis > margin_at(display, value, limit)
-      or (display.top() is some(top) and top <= value))
+      or (display.max_shown is some(top) and top <= value))
 }
 
 proof fn too_low_means_held_down(
