@@ -1078,3 +1078,111 @@ test "an end that can't be kept is refused, and there's no report or CSV" with s
     expect read_file("out.csv") is none
   })
 }
+
+test "a full battery shows 100 and a flat one 0, whatever the amount" with scenarios {
+  with_tool(() => {
+    write_file(
+      "ends.json",
+      `
+        {"readouts": [{
+          "name": "battery", "unit": "%", "rounding": "nearest", "max_error": 2,
+          "steps": [{"step": 1}], "min_shown": 0, "max_shown": 100, "span": {"min": 0, "max": 100}
+        }]}
+        `,
+    )
+    write_file(
+      "full.csv",
+      "time,battery\n0,97\n1,98.2\n2,96.8\n3,98.2\n4,99\n5,100\n6,100\n7,100\n",
+    )
+    write_file("flat.csv", "time,battery\n0,3\n1,2\n2,1\n3,0\n4,0\n")
+    expected = """
+      battery (rounds to nearest): use hysteresis 0.7 %
+                        hysteresis  reversals  changes  worst error
+        plain                    0          2        8          0.2
+        steadiest              0.7          0        4          1.2
+        steadiest safe         0.7          0        4          1.2
+        Tried 111 amounts on 13 samples, and 111 passed.
+        Safe for sources from 0 to 100: up to 1.5.
+        from  step  limit  samples  safe up to
+           0     1      2       13         1.5
+
+      Timeline of battery in full.csv
+        time  source  driver sees
+           0      97         97 %
+           1    98.2         98 %  holds through 3 plain changes
+           5     100        100 %
+
+      Timeline of battery in flat.csv
+        time  source  driver sees
+           0       3          3 %  holds through 1 plain change
+           2       1          2 %
+           3       0          0 %
+
+      """
+    expect run_command("--safe ends.json full.csv flat.csv") == CommandResult { stdout: expected }
+  })
+}
+
+test "only nearest goes straight to an end, and the usual rule takes it off again" with scenarios {
+  with_tool(() => {
+    write_file(
+      "ends.json",
+      `
+        {"readouts": [{
+          "name": "battery", "rounding": "nearest", "max_error": 2, "steps": [{"step": 1}],
+          "min_shown": 0, "max_shown": 100, "hysteresis": [0.7]
+        }, {
+          "name": "cautious", "rounding": "never_overstate", "max_error": 2, "steps": [{"step": 1}],
+          "column": "battery", "max_shown": 100, "hysteresis": [0.7]
+        }]}
+        `,
+    )
+    write_file(
+      "top.csv",
+      "time,battery\n0,99.2\n1,99.9\n2,99.3\n3,100.0\n4,99.4\n5,100.1\n6,98.8\n7,98.7\n",
+    )
+    expected = """
+      readout,trace,time,source,plain,shown
+      battery,top.csv,0,99.2,99,99
+      battery,top.csv,1,99.9,100,99
+      battery,top.csv,2,99.3,99,99
+      battery,top.csv,3,100,100,100
+      battery,top.csv,4,99.4,99,100
+      battery,top.csv,5,100.1,100,100
+      battery,top.csv,6,98.8,99,100
+      battery,top.csv,7,98.7,99,99
+      cautious,top.csv,0,99.2,99,99
+      cautious,top.csv,1,99.9,99,99
+      cautious,top.csv,2,99.3,99,99
+      cautious,top.csv,3,100,100,99
+      cautious,top.csv,4,99.4,99,99
+      cautious,top.csv,5,100.1,100,99
+      cautious,top.csv,6,98.8,98,98
+      cautious,top.csv,7,98.7,98,98
+      battery (rounds to nearest): use hysteresis 0.7
+                   hysteresis  reversals  changes  worst error
+        plain               0          5        6          0.4
+        steadiest         0.7          1        2          1.2
+        Tried 2 amounts on 8 samples, and 2 passed.
+
+      cautious (never overstates): use hysteresis 0.7
+                   hysteresis  reversals  changes  worst error
+        plain               0          3        4          0.9
+        steadiest         0.7          0        1          1.1
+        Tried 2 amounts on 8 samples, and 2 passed.
+
+      Timeline of battery in top.csv
+        time  source  driver sees
+           0    99.2           99  holds through 2 plain changes
+           3     100          100  holds through 3 plain changes
+           7    98.7           99
+
+      Timeline of cautious in top.csv
+        time  source  driver sees
+           0    99.2           99  holds through 3 plain changes
+           6    98.8           98
+
+      """
+    expect run_command("--csv /dev/stdout ends.json top.csv") == CommandResult { stdout: expected }
+  })
+}
