@@ -52,6 +52,13 @@ pub fn find_clash(
 // Whether 0 has to be shown for this source, whatever the hysteresis.
 pub spec fn Display.must_show_zero(self, source: Int) -> Bool { @exact_zero and source == 0 }
 
+// Whether `shown` is the end that the source is at or past, if it's at one and rounds to nearest.
+pub spec fn Display.shows_a_reached_end(self, shown: Int, source: Int) -> Bool {
+  @rounding is not :nearest
+    or ((if @min_shown is some(least) and source <= least { shown == least })
+      and (if @max_shown is some(most) and source >= most { shown == most }))
+}
+
 // Whether `shown` is on the grid, and on the permitted side of the source.
 pub spec fn Display.may_round_to(self, shown: Int, source: Int) -> Bool {
   @grid.has(shown)
@@ -188,6 +195,8 @@ pub fn Display.replay(self, sources: [Source], hysteresis: Distance) -> List<Sho
   claim every i in 0..sources.size {
     if @must_show_zero(sources[i]) { result[i] == 0 }
   }
+
+  claim every i in 0..sources.size { @shows_a_reached_end(result[i], sources[i]) }
 
   claim if sources.size > 0 { result[0] == @first(sources[0]) }
   claim every i in 1..sources.size { result[i] == @next(result[i - 1], sources[i], hysteresis) }
