@@ -11,7 +11,8 @@ None.
 4. The settings that I'm told to use are the steadiest of those that were tried and passed: none has
    fewer reversals, and no smaller one has as few. With `--safe`, only the safe ones count.
 5. The digits never turn back unless the source has moved back by more than the hysteresis. That gives way
-   only for a change that rule 8 makes, and for the next change after it.
+   only for a change that rule 8 makes, for the next change after it, and where rule 13 takes the digits
+   straight from one end to the other, with an amount at least as wide as the gauge.
 6. The timeline shows what the driver would see with the settings that I'm told to use.
 7. `--csv` never destroys the contents of a file that isn't one of its exports, and never overwrites an input.
 8. A readout with `exact_zero` shows 0 whenever its source is exactly 0.
@@ -20,7 +21,8 @@ None.
 10. "Safe up to" is exact: that amount is safe, and a millionth more isn't.
 11. The digits are never past an end. An end that rule 1 or 8 could take them past is refused.
 12. For the same drive and amount, digits that would be between the ends without them are the same with them.
-    So a readout with no ends is never stopped.
+    With `nearest`, that holds until the source reaches an end. So a readout with no ends is never stopped.
+13. With `nearest`, a source at or past an end shows that end, whatever the amount.
 
 ## Other rules
 - A value's size is its distance from zero, so the grid below zero mirrors the one above. Overstating

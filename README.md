@@ -92,6 +92,11 @@ far below 0.
 Plain rounding stops at the ends too, and every score, timeline and "safe up to" goes by the stopped digits. A
 source past an end is an ordinary sample, so 100 for 103 is an error of 3.
 
+With `nearest`, a source at or past an end shows that end, whatever the hysteresis, so a full battery shows 100
+and a flat one 0. The digits leave the end by the usual rule. The other two roundings don't go straight to an end,
+since the least noise would take them off it again. They wait for the hysteresis there as anywhere else, so a full
+battery that never overstates can stay on 99.
+
 `rounding` and `exact_zero` outrank an end. So an end that can't be kept is bad input, whatever the samples:
 - `min_shown` with `never_overstate`, since 0 would overstate -0.3
 - `max_shown` with `never_understate`
@@ -115,6 +120,8 @@ To get the same digits in the car, do this for each sample, with hysteresis `h`:
 
     if exact_zero and source == 0:
         shown = 0
+    else if the rounding is nearest, and source is at or past an end:
+        shown = that end
     else:
         if it's the first:       shown = round(source)
         else if source > shown:  shown = max(shown, round(source - h))    # h is 0 here for never_understate
@@ -141,10 +148,14 @@ The display
 - A readout that never overstates is never above its source, one that never understates is never below
   it, and every value is on the step grid for its size.
 - A readout with `exact_zero` shows 0 whenever its source is 0.
-- The digits are never past `min_shown` or `max_shown`. Those that would be show that end, and all others are just
-  what they'd be with no ends, for the same drive and amount.
+- The digits are never past `min_shown` or `max_shown`. With `nearest`, a source at or past an end shows that end.
+- Digits that would be past an end show that end, and all others are just what they'd be with no ends, for the same
+  drive and amount. With `nearest`, that holds until the source reaches an end. After that, each sample between the
+  ends moves the digits on by the same rule.
 - Wherever the digits turn back in a drive, the source has moved that way by more than the hysteresis
   since their last change. With `exact_zero`, that doesn't hold for a change at a source of 0, or the next one.
+  With `nearest`, it doesn't hold for a change straight from one end to the other, if the amount is at least as wide
+  as the gauge.
 - The digits lag by no more than the hysteresis. Apart from an exact zero, each value is between what plain
   rounding gives for the source minus that amount, and for the source plus it. They can stay that far behind
   for as long as the source rests.

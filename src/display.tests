@@ -39,8 +39,16 @@ test "the digits stop at the ends, from the first sample on" {
     == [20, 30, 20]
 }
 
-test "a source that's past an end counts in full against the hysteresis" {
-  expect from_20_to_100().replay([90, 102, 103], 8) == [90, 90, 100]
+test "with nearest, the digits go straight to an end, and leave it by the usual rule" {
+  expect from_20_to_100().replay([90, 99, 100, 87, 86], 8) == [90, 90, 100, 100, 90]
+  expect from_20_to_100().replay([30, 21, 20, 32, 33], 8) == [30, 30, 20, 20, 30]
+  expect from_20_to_100().replay([50, 99, 102, 21, 20, 100], 500) == [50, 50, 100, 100, 20, 100]
+}
+
+test "with the other roundings, a source that's past an end counts in full against the hysteresis" {
+  display = Display { ..in_tens(:never_overstate), max_shown: 100 }
+  expect display.replay([90, 100, 107, 108], 8) == [90, 90, 90, 100]
+  expect display.mirrored().replay([-90, -100, -107, -108], 8) == [-90, -90, -90, -100]
 }
 
 test "a drive with no samples shows nothing" { expect in_tens(:nearest).replay([], 3).is_empty() }
@@ -77,7 +85,10 @@ test "the digits turn back only if the source has come back by more than the hys
   for i in 1..shown.size {
     move = (shown[i] - shown[i - 1]).sign()
     if move == 0 { continue }
-    gives_way = exact_zero and (sources[i] == 0 or source_at_change == 0)
+    is_end_to_end = display.min_shown == min(shown[i - 1], shown[i])
+      and display.max_shown == max(shown[i - 1], shown[i])
+    gives_way = (exact_zero and (sources[i] == 0 or source_at_change == 0))
+      or (is_end_to_end and hysteresis >= (shown[i] - shown[i - 1]).abs())
     if move == -direction and not gives_way {
       expect (sources[i] - source_at_change) * move > hysteresis
     }

@@ -991,7 +991,7 @@ test "what's safe goes by the stopped digits" with scenarios {
         Safe for sources from -1 to 102: up to 1.5.
         from  step  limit  samples  safe up to
            0     1      2        3         1.5
-         100     2      2        4         1.5
+         100     2      2        4         any
 
       Timeline of battery in top.csv
         time  source  driver sees

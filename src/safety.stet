@@ -97,7 +97,7 @@ spec fn lowest(display: Display, span: Span, hysteresis: Distance, source: Sourc
   opaque
 
   delay = if display.rounding is :never_understate { 0 } else { hysteresis }
-  display.stop(display.round(max(span.min, source - delay)))
+  display.reached_end(source) else display.stop(display.round(max(span.min, source - delay)))
 }
 
 spec fn is_too_low(
@@ -139,7 +139,7 @@ fn margin_below(
   // Each source has a highest value that's too low for it. These are the first and the last of
   // those that the digits can get down to.
   first = max(low - limit - 1, display.stop(display.round(span.min)))
-  last = high - limit - 1
+  var last = high - limit - 1
   prove every hysteresis: Distance {
     every source: Source {
       (source - lowest(display, span, hysteresis, source) > limit)
@@ -153,6 +153,12 @@ fn margin_below(
 
   // No amount lets the digits rise past the top of the gauge.
   if display.max_shown is some(top) and top <= last { return -1 }
+
+  // Nor does any hold them down once the source has reached it.
+  if display.reached_end(high) is some(end) {
+    last = min(last, end - 1 - limit - 1)
+    if first > last { return largest }
+  }
 
   // A larger source only helps the digits out of a gap, so each gap is worst for its least source.
   // After the first gap, that's the same distance above each, and so the widest is worst.

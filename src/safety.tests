@@ -50,6 +50,21 @@ test "a coarser step that's past an end doesn't limit what's safe" {
     == [:any_amount, :any_amount]
 }
 
+test "a source at an end doesn't limit what's safe, but one just short of it does" {
+  // Only 98 can be too low, and only for a source that's over 99.5.
+  gauge = Display { ..in_steps_of(one, :nearest, 3 * one / 2), max_shown: 100 * one }
+  expect rows(Safety(gauge, Span { min: 98 * one, max: 101 * one })) == [:amount(one)]
+
+  // With a limit of 2, only a source that's over 100 could be too far from it.
+  loose = Display {
+    ..in_steps_of(one, :nearest, 2 * one),
+    min_shown: 98 * one,
+    max_shown: 100 * one,
+  }
+
+  expect rows(Safety(loose, Span { min: 96 * one, max: 102 * one })) == [:any_amount]
+}
+
 const widest = Span { min: -largest, max: largest }
 
 test "the widest span is worked out at once, with the finest step or the coarsest" {

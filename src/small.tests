@@ -60,7 +60,8 @@ pub fn values_of(grid: Grid) -> List<Int> {
 }
 
 // A slow model of a display, which walks along the grid one value at a time. The digits take a step
-// if the source is past that step's threshold by the hysteresis. An exact zero puts them at 0.
+// if the source is past that step's threshold by the hysteresis. An exact zero puts them at 0, and
+// with `nearest`, a source at or past an end puts them at that end.
 pub fn model_replay(display: Display, sources: [Value], hysteresis: Int) -> List<Int> {
   values = values_of(display.grid)
   var timeline = List<Int>(), at = 0
@@ -84,6 +85,13 @@ fn model_stop(display: Display, value: Int) -> Int {
 // Returns where in `values` the digits go from `start`.
 fn model_move(display: Display, values: [Int], start: Int, source: Int, extra: Int) -> Int {
   if display.exact_zero and source == 0 { return values.find(0) else panic("0 is on every grid") }
+
+  if display.rounding is :nearest {
+    end = model_stop(display, source)
+    if display.min_shown == end or display.max_shown == end {
+      return values.find(end) else panic("an end is on the grid")
+    }
+  }
 
   var at = start
   while prefers_higher(display.rounding, values[at], values[at + 1], source, extra) { at += 1 }

@@ -4,7 +4,9 @@ import ./grid { Shown }
 import ./rules { Readout }
 import ./safety { Span, is_safe, no_drive_is_worse_than_a_jump }
 import ./trace { Trace }
-import ./tuning { Breach, Choice, Drive, Outcome, Tuning, is_no_worse }
+import ./tuning {
+  Breach, Choice, Drive, Outcome, Tuning, is_no_worse, plain_passes_if_any_amount_does,
+}
 
 // There's a drive for each trace, in the same order. It's empty if the trace has no samples for
 // this readout.
@@ -68,6 +70,7 @@ pub fn Study.plain(self) -> Outcome {
   // If plain rounding fails, so does every amount.
   claim (result is :passed(_)) == (@tuning.best is not none)
 
+  proof plain_passes_if_any_amount_does(@readout.display, @drives, @tuning.best?.hysteresis else 0)
   @tuning.trials[0].outcome
 }
 

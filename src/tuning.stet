@@ -154,6 +154,24 @@ pub fn judge(display: Display, drives: [Drive], hysteresis: Distance) -> Outcome
   :passed(score)
 }
 
+// Nothing that may be shown is closer to a source than what plain rounding shows.
+pub proof fn plain_passes_if_any_amount_does(
+  display: Display,
+  drives: [Drive],
+  hysteresis: Distance,
+) {
+  claim if judge(display, drives, hysteresis) is :passed(_) {
+    judge(display, drives, 0) is :passed(_)
+  }
+
+  prove every drive in drives {
+    every i, source in drive {
+      (display.replay(drive, 0)[i] - source).abs()
+        <= (display.replay(drive, hysteresis)[i] - source).abs()
+    }
+  }
+}
+
 // Lag is only worth having where it stops flicker, so the number of changes decides nothing.
 fn rank(hysteresis: Distance, score: Score) -> (Int, Int) { (score.reversals, hysteresis) }
 

@@ -77,6 +77,8 @@ awk -F, -v rows="$rows" -v speed="$(advice speed)" -v outside="$(advice outside)
   {
     is_speed = $1 == "speed"; source = millionths($4); h = millionths(is_speed ? speed : outside)
     if (is_speed && source == 0) shown = 0
+    else if (!is_speed && source >= 7e6) shown = 7e6
+    else if (!is_speed && source <= -7e6) shown = -7e6
     else {
       if ($1 != readout) shown = round(source)
       else if (source > shown) shown = max(shown, round(source - (is_speed ? 0 : h)))

@@ -17,7 +17,7 @@ spec fn is_held_down(
   display.rounding is not :never_understate
     and value >= display.stop(display.round(span.min))
     and value >= -2 * largest
-    and (hysteresis > margin_at(display, value, limit)
+    and ((hysteresis > margin_at(display, value, limit) and display.reached_end(source) is none)
       or (display.max_shown is some(top) and top <= value))
 }
 
@@ -53,7 +53,7 @@ proof fn rounding_mirrors(display: Display, target: Target) {
 // The most that the digits can show for a source, apart from an exact zero.
 spec fn highest(display: Display, span: Span, hysteresis: Distance, source: Source) -> Shown {
   delay = if display.rounding is :never_overstate { 0 } else { hysteresis }
-  display.stop(display.round(min(span.max, source + delay)))
+  display.reached_end(source) else display.stop(display.round(min(span.max, source + delay)))
 }
 
 // Whether a drive in the span could have put the digits there.
@@ -96,7 +96,10 @@ proof fn a_move_is_bounded(
   rounding_keeps_order(display, span.min, rise)
   rounding_keeps_order(display, fall, span.max)
   rounding_keeps_order(display, span.max, fall)
-  prove low == display.stop(max(display.round(span.min), display.round(rise)))
+  prove if display.reached_end(source) is none {
+    low == display.stop(max(display.round(span.min), display.round(rise)))
+  }
+
   prove if source > shown { display.round(source) >= shown } else { display.round(source) <= shown }
 }
 
