@@ -4,8 +4,10 @@
 import csv
 import json
 import os
+import random
 import re
 import subprocess
+from decimal import Decimal
 from fractions import Fraction
 from pathlib import Path
 
@@ -85,3 +87,53 @@ tenths = {"name": "b", "rounding": "nearest", "max_error": "0.2", "steps": [{"st
 alternating = ["2.3", "2.4"] * 20
 assert compare([tenths], [[alternating]]) == {"b": "0.05"}
 assert follow_recipe(tenths, "0.05", alternating) == [Fraction("2.3")] + [Fraction("2.4")] * 39
+
+
+def draw_readout(rng, name, unit):
+    """Returns rules with up to four steps. A `from` often cuts the step before it short."""
+    bands, end = [], 0
+    for _ in range(rng.randint(1, 4)):
+        step = rng.randint(1, 7)
+        start = -(-end // step) * step
+        bands.append((start, step))
+        end = start + rng.randint(1, 12)
+
+    rounding = rng.choice(["never_overstate", "nearest", "never_understate"])
+    readout = {
+        "name": name,
+        "rounding": rounding,
+        "exact_zero": rng.random() < 0.3,
+        "max_error": "1000",
+        "steps": [{"from": f"{start * unit:f}", "step": f"{step * unit:f}"} for start, step in bands],
+        "hysteresis": [f"{rng.randint(1, 24) * unit / rng.choice([1, 2]):f}"],
+    }
+
+    def is_on_grid(value):
+        return value % [step for start, step in bands if start <= abs(value)][-1] == 0
+
+    low, high = sorted(rng.sample([value for value in range(-30, 31) if is_on_grid(value)], 2))
+    if rng.random() < 0.6 and rounding != "never_overstate" and not (readout["exact_zero"] and low > 0):
+        readout["min_shown"] = f"{low * unit:f}"
+    if rng.random() < 0.6 and rounding != "never_understate" and not (readout["exact_zero"] and high < 0):
+        readout["max_shown"] = f"{high * unit:f}"
+
+    return readout
+
+
+def draw_cells(rng, unit):
+    """Returns a source that drifts and jumps. It's often on a threshold, or a hair to one side."""
+    stride = rng.choice([unit, unit / 2])
+    hair = rng.choice([0, 0, Decimal("1e-15")])
+    cells, at = [], rng.randint(-40, 40)
+    for _ in range(60):
+        at = rng.choice([0, rng.randint(-40, 40)]) if rng.random() < 0.1 else at + rng.randint(-5, 5)
+        cells.append("" if rng.random() < 0.05 else f"{at * stride + rng.randint(-1, 1) * hair:f}")
+
+    return cells
+
+
+rng = random.Random(1)
+units = [Decimal(rng.choice(["1", "0.1", "0.01", "0.00001"])) for _ in range(500)]
+drawn = [draw_readout(rng, f"r{index}", unit) for index, unit in enumerate(units)]
+amounts = compare(drawn, [[draw_cells(rng, unit) for unit in units] for _ in range(2)]).values()
+assert sum(amount != "0" for amount in amounts) > len(drawn) / 2, "too few readouts have hysteresis"
