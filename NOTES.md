@@ -23,6 +23,7 @@ None.
 12. For the same drive and amount, digits that would be between the ends without them are the same with them.
     With `nearest`, that holds until the source reaches an end. So a readout with no ends is never stopped.
 13. With `nearest`, a source at or past an end shows that end, whatever the amount.
+14. README.md's recipe for the car, followed as written, gives the CSV's digits.
 
 ## Other rules
 - A value's size is its distance from zero, so the grid below zero mirrors the one above. Overstating

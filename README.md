@@ -116,19 +116,65 @@ so look in the summary for "has no samples for this readout".
 
 ## Using the result
 
-To get the same digits in the car, do this for each sample, with hysteresis `h`:
+**The recipe for the car needs exact arithmetic, so don't use floating point.** The advice often puts a sample
+exactly on a threshold, where the least rounding error brings the flicker back. In steps of 0.1, forty samples that
+alternate 2.3 and 2.4 change the digits once with a hysteresis of 0.05, but 39 times in 64-bit floats.
 
-    if exact_zero and source == 0:
-        shown = 0
-    else if the rounding is nearest, and source is at or past an end:
-        shown = that end
+So count in whole numbers. Choose a unit, such as hundredths, in which the hysteresis, each `step` and `from`, the
+ends and every source are all whole. The hysteresis often has more places than the rest. In hundredths, that example
+has `h = 5`, `steps = [(0, 10)]`, and sources of 230 and 240. Convert from the decimal digits or the sensor's own
+counts, and round nothing: in floats, 2.3 times 100 is just under 230. The integers have to hold the size of a source
+plus the hysteresis and a step.
+
+Then call `next_shown` for each sample, with what it last returned, or with `None` at the start of a drive. `h` is the
+hysteresis, `steps` has each `from` with its `step`, in order, and an end that isn't set is `None`. This is Python,
+and it gives the digits in the CSV's `shown` column, in your unit:
+
+```python
+def round_to_grid(x):
+    size = abs(x)                                  # the grid below zero mirrors the one above
+    for start, step in steps:
+        if start <= size:                          # the last of these is the step for this size
+            inner = size - size % step
+            outer = inner + step
+        else:
+            outer = min(outer, start)              # where the step changes, its "from" can come first
+
+    if size == inner:
+        return x
+    if rounding == "never_overstate":
+        outward = x < 0                            # down, so -4.5 becomes -5
+    elif rounding == "never_understate":
+        outward = x > 0                            # up, so -4.5 becomes -4
     else:
-        if it's the first:       shown = round(source)
-        else if source > shown:  shown = max(shown, round(source - h))    # h is 0 here for never_understate
-        else:                    shown = min(shown, round(source + h))    # h is 0 here for never_overstate
+        outward = size - inner >= outer - size     # nearest, and a tie goes away from zero
 
-        if there's a max_shown:  shown = min(shown, max_shown)
-        if there's a min_shown:  shown = max(shown, min_shown)
+    rounded = outer if outward else inner
+    return -rounded if x < 0 else rounded
+
+def next_shown(shown, source):
+    if exact_zero and source == 0:
+        return 0
+    if rounding == "nearest" and min_shown is not None and source <= min_shown:
+        return min_shown
+    if rounding == "nearest" and max_shown is not None and source >= max_shown:
+        return max_shown
+
+    if shown is None:
+        shown = round_to_grid(source)
+    elif source > shown:
+        delay = 0 if rounding == "never_understate" else h
+        shown = max(shown, round_to_grid(source - delay))
+    else:
+        delay = 0 if rounding == "never_overstate" else h
+        shown = min(shown, round_to_grid(source + delay))
+
+    if min_shown is not None:
+        shown = max(shown, min_shown)
+    if max_shown is not None:
+        shown = min(shown, max_shown)
+    return shown
+```
 
 Without `--safe`, the error limit is checked only on the samples that you supply. So include drives in which
 each source both rises and falls, such as a recharge.
@@ -210,5 +256,7 @@ Only tested:
   sweep has, and the tables' alignment.
 - Under simulated crashes and disk failures: that `--csv` replaces its file whole or not at all.
 - By scripts: the direction, grid, error limit and exact zeros in the CSV of a 100,000-row drive, that safe
-  amounts pass on it, that the recipe for the car gives the same digits on it for a gauge with ends, that `--safe`
-  is quick for the widest span, and that `--csv` writes to a pipe and prints to standard output or error.
+  amounts pass on it, that `--safe` is quick for the widest span, and that `--csv` writes to a pipe and prints to
+  standard output or error.
+- By a script that needs Python 3: that the recipe for the car, run just as it's written above, gives the CSV's
+  digits on generated rules and drives.

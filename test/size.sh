@@ -53,7 +53,7 @@ awk -F, -v rows="$rows" '
   END { if (!broken) need(NR == 3 * rows + 1, "samples are missing") }
 ' timeline.csv
 
-# README.md's recipe for the car gives the same digits, for a gauge that the drive leaves at both ends.
+# A replay in awk gives the same digits, for a gauge that the drive leaves at both ends.
 cat > ends.json <<'END'
 {"readouts": [{
   "name": "speed", "rounding": "never_understate", "exact_zero": true, "max_error": 6,
@@ -88,6 +88,6 @@ awk -F, -v rows="$rows" -v speed="$(advice speed)" -v outside="$(advice outside)
     }
     readout = $1
   }
-  millionths($6) != shown { print "the recipe gives " shown / 1e6 ": " $0; broken = 1; exit }
+  millionths($6) != shown { print "the replay gives " shown / 1e6 ": " $0; broken = 1; exit }
   END { exit broken || NR != 2 * rows + 1 }
 ' timeline.csv
