@@ -1186,3 +1186,47 @@ test "only nearest goes straight to an end, and the usual rule takes it off agai
     expect run_command("--csv /dev/stdout ends.json top.csv") == CommandResult { stdout: expected }
   })
 }
+
+test "ditto marks that would hide a sample are refused, and there's no report or CSV"
+    with scenarios {
+  with_tool(() => {
+    write_file(
+      "b.json",
+      `{"readouts": [{"name": "b", "rounding": "nearest", "max_error": 2, "steps": [{"step": 1}]}]}`,
+    )
+    write_file("ditto.csv", "time,b,note\n0,1,cold\n1,2,\"\n2,50,\"\n3,3,\n")
+    expect run_command("b.json ditto.csv --csv out.csv")
+      == refused("ditto.csv: line 3: a quoted cell runs past the end of its line")
+    expect read_file("out.csv") is none
+  })
+}
+
+test "a heading may have a line break, and a cell on one line may be quoted" with scenarios {
+  with_tool(() => {
+    write_file(
+      "ends.json",
+      `
+        {"readouts": [{
+          "name": "battery", "rounding": "nearest", "max_error": 2, "steps": [{"step": 1}],
+          "min_shown": 0, "max_shown": 100, "exact_zero": true, "hysteresis": [0.4]
+        }]}
+        `,
+    )
+    rows: List<Text> = [`0,1.6,"cold, wet"`, `1,1.4,""""`, "2,1.6,", `3,-0.05,"said ""flat"""`]
+    write_file("notes.csv", "time,battery,\"driver's\nnote\"\n{rows.join("\n")}\n")
+    expected = """
+      battery (rounds to nearest): use hysteresis 0.4
+                   hysteresis  reversals  changes  worst error
+        plain               0          2        3          0.4
+        steadiest         0.4          0        1          0.6
+        Tried 2 amounts on 4 samples, and 2 passed.
+
+      Timeline of battery in notes.csv
+        time  source  driver sees
+           0     1.6            2  holds through 2 plain changes
+           3   -0.05            0
+
+      """
+    expect run_command("ends.json notes.csv") == CommandResult { stdout: expected }
+  })
+}
