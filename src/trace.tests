@@ -145,3 +145,56 @@ test "a column is read, or refused if it's only there in another case, or else l
     expect trace.series(column.text).sources.size == if headings.has(column) { 1 } else { 0 }
   }
 }
+
+// Notes as people type them, with no CSV writer to escape their quotes.
+table Note   | text: Str        | is_left_open: Bool {
+  blank      | ""               | false
+  word       | "cold"           | false
+  quoted     | `"cold, wet"`    | false
+  escaped    | `""""`           | false
+  with_cr    | "\"ok\r, sent\"" | false
+  ditto      | `"`              | true
+  first_half | `"cold and`      | true
+  two_dittos | `"""`            | true
+}
+
+// A value of none is a line with only a note.
+data NotedLine { value: i8?, note: Note, follows_blank_line: Bool }
+
+test "each line gives its own sample, or the first that leaves a quote open is refused" (
+  lines: List<NotedLine>,
+  note_comes_first: Bool,
+  heading_has_break: Bool,
+  uses_cr_lf: Bool,
+) {
+  ending = if uses_cr_lf { "\r\n" } else { "\n" }
+  heading = if heading_has_break { "\"my{ending}note\"" } else { "note" }
+  var text = if note_comes_first {
+    "{heading},time,range{ending},0,7"
+  } else {
+    "time,range,{heading}{ending}0,7,"
+  }
+
+  var expected: List<(Int, Int)> = [(text.lines().size, 7 * one)], left_open: Int? = none
+  for line in lines {
+    cells = if line.value is some(value) { "1,{value}" } else { "," }
+    text += ending.repeat(if line.follows_blank_line { 2 } else { 1 })
+    text += if note_comes_first { "{line.note.text},{cells}" } else { "{cells},{line.note.text}" }
+    if line.value is some(value) { expected.push((text.lines().size, value * one)) }
+    if line.note.is_left_open and left_open is none { left_open = text.lines().size }
+  }
+
+  text += each("", ending)
+  if left_open is some(line) {
+    expect refusal(text).starts_with("line {line}: ")
+    expect refusal(text).ends_with("a quoted cell runs past the end of its line")
+    return
+  }
+
+  trace = parse("a.csv", text, ["range"])
+  series = trace.series("range")
+  expect series.sources.size == expected.size
+  for i, source in series.sources {
+    expect (Int(trace.rows[series.rows[i]].line), Int(source)) == expected[i]
+  }
+}
