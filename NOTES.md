@@ -24,6 +24,7 @@ None.
     With `nearest`, that holds until the source reaches an end. So a readout with no ends is never stopped.
 13. With `nearest`, a source at or past an end shows that end, whatever the amount.
 14. README.md's recipe for the car, followed as written, gives the CSV's digits.
+15. No line after the header is taken for part of another's cell. A row that runs over more than one line is refused.
 
 ## Other rules
 - A value's size is its distance from zero, so the grid below zero mirrors the one above. Overstating
@@ -35,9 +36,10 @@ None.
   with an odd last digit, so that they never look like a round number.
 - Times are numbers. They may repeat but not go backward, and they only label the timeline.
 - A cell that isn't a number, such as NaN, stops the run. So does a repeated heading for the time or a source.
-- Columns that no readout uses may have any cells, and any headings but a missing source's in another case.
-  A row with no time and no sample is skipped. But the whole file has to be valid CSV in UTF-8, with as many
+- Columns that no readout uses may have any cells on one line, and any headings but a missing source's in another
+  case. A row with no time and no sample is skipped. But the whole file has to be valid CSV in UTF-8, with as many
   cells in each row as in the header.
+- A line ends with LF or CR LF. A lone CR is an ordinary character inside quotes, and is refused outside them.
 - A heading that the time or another readout uses is never taken for a missing source's in another case.
 - A trace may lack some readouts, and the summary says so. A trace with no samples for any readout, or
   a readout with none in any trace, stops the run.
@@ -45,6 +47,7 @@ None.
 - `"span": null` is a bad span, and not a missing one. Like any number in the rules, an end may be in quotes.
 - `min_shown` and `max_shown` may be in quotes too. They needn't be inside the span, or, without
   `exact_zero`, on either side of 0.
+- Of several clashes between a readout's ends and its other rules, one is named, and the direction comes first.
 - With `--safe`, a readout's span covers only its own samples, even if another readout has the same column.
   Of several samples outside a span, the first is named, going by readout and then by trace.
 - `"hysteresis": []` is a list, so `--safe` adds no amount to it.

@@ -109,6 +109,9 @@ means no sample. Values are within a billion of zero, and may have any number of
 a separate drive, and one setting has to pass on all of them. Two million rows of three readouts take
 about 15 s and 300 MB.
 
+Each row after the header has to be on one line. A trace is refused if a quoted cell runs past the end of its line,
+since a note of two lines can't be told from two ditto marks (`"`) that hide a sample. Headings may have line breaks.
+
 A trace is refused if it lacks a readout's column but has an unused heading that differs from it only in
 the case of A to Z, such as `Range` for `range`. Any other misspelling can't be told from a drive without
 that sensor. That drive then doesn't count against the readout's limit, and the exit code can still be 0,
@@ -250,7 +253,7 @@ Only tested:
   where the model follows every drive on a small grid, and covers the table of steps and its counts of samples.
 - On generated numbers: that a source with more than nine places compares with the rules as it was written.
 - On generated traces: that columns that no readout uses make no difference to the samples, and that
-  a source's heading in another case is refused.
+  a source's heading in another case is refused, as is a row that runs over more than one line.
 - On generated files and links: that `--csv` does replace an empty file or an export, and how it refuses others.
 - By examples: refusing bad input, that `--csv` spares an export that's an input, which amounts the default
   sweep has, and the tables' alignment.

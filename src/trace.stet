@@ -64,9 +64,24 @@ fn read_layout(edit reader: csv.Reader, wanted: [Text]) -> Layout {
   Layout { width: headings.size, time, sources: positions }
 }
 
+// Like `reader.next()`, but refuses a row that runs over more than one line. Two ditto marks would
+// make one cell of the samples between them, and that can't be told from a long note.
+fn next_row(edit reader: csv.Reader) -> Bool {
+  runs_on = "a quoted cell runs past the end of its line"
+  has_row = reader.next() catch e {
+    // `reader.line` is where the row begins, and `e.line` is where it went wrong.
+    if e.line > reader.line { fail invalid_at(reader.line, runs_on) }
+    if e.kind is :unclosed_quote { fail invalid_at(e.line, "{e.kind.message()}, so {runs_on}") }
+    fail e
+  }
+
+  if has_row and reader.row.any(cell => cell.has('\n')) { fail invalid_at(reader.line, runs_on) }
+  has_row
+}
+
 fn read_rows(edit trace: Trace, edit reader: csv.Reader, layout: Layout) {
   var previous: Unbounded? = none
-  while reader.next() {
+  while next_row(edit reader) {
     // With a cell more or less, as from a decimal comma, the rest would be in the wrong columns.
     if reader.row.size != layout.width {
       fail invalid_at(reader.line, "{csv.ErrorKind.wrong_cell_count.message()}")

@@ -36,6 +36,16 @@ test "a trace is refused if it's unclear which cell to read" {
     == "line 2: a row has a different number of cells than the header"
 }
 
+test "a row that runs on is named by its first line, whatever else is wrong with it" {
+  row = each("1,\"2\n\",", "1,2,\"\n2,\",5", "1,2,\"\n2,50,\"cold\"", "\"1\n\",2,\"")
+  expect refusal("time,range,note\n0,1,\n{row}\n")
+    == "line 3: a quoted cell runs past the end of its line"
+  expect refusal("time,range,note\n0,1,\n1,2,\"\n2,50,\n")
+    == "line 3: a quote isn't closed, so a quoted cell runs past the end of its line"
+  expect refusal("time,range,note\n0,1,\n1,2,6\" of snow\n")
+    == "line 3: an unquoted cell contains a quote"
+}
+
 test "a trace that would check nothing is refused" {
   expect refusal(each("", "range\n1\n")) == `there's no column named "time"`
   expect refusal(each("time,range\n", "time,range\n0,\n", "time,rnage\n0,1\n"))
@@ -73,6 +83,12 @@ fn UnusedColumn.insert_into(self, edit rows: List<List<Text>>) {
   for index in 1..rows.size { rows[index].insert(at, @cells.get(index - 1) else "") }
 }
 
+fn as_csv(rows: [List<Text>]) -> Text {
+  var writer = csv.Writer.for_programs(',')
+  for row in rows { writer.write_row(row) }
+  writer.take_text()
+}
+
 // A value of none is a row with no time and no sample.
 test "each sample is read with its time, whatever other columns there are" (
   first: i8,
@@ -90,10 +106,14 @@ test "each sample is read with its time, whatever other columns there are" (
   }
 
   for column in unused { column.insert_into(edit rows) }
-  var writer = csv.Writer.for_programs(',')
-  for row in rows { writer.write_row(row) }
+  if rows[1..].any(row => row.any(cell => cell.has('\n'))) {
+    expect refusal(as_csv(rows)).ends_with(": a quoted cell runs past the end of its line")
+    for index in 1..rows.size {
+      rows[index] = rows[index].map(cell => cell.replace("\n", " "))
+    }
+  }
 
-  trace = parse("a.csv", writer.take_text(), ["range"])
+  trace = parse("a.csv", as_csv(rows), ["range"])
   series = trace.series("range")
   expect series.sources.size == expected.size
   for i, source in series.sources {
