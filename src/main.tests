@@ -958,10 +958,41 @@ test "a source past an end can still break the limit" with scenarios {
       battery (rounds to nearest): NO SETTING PASSES
         Tried 2 amounts on 3 samples, and 0 passed.
         Even plain rounding shows 100 for 103 at over.csv:4 (error 3, limit 2).
-        Use finer steps there, or a looser limit.
+        Use a higher max_shown, or a looser limit.
 
       """
     expect run_command("ends.json over.csv") == CommandResult { exit_code: 1, stdout: expected }
+  })
+}
+
+test "a lower min_shown is advised only for a source that's below it" with scenarios {
+  with_tool(() => {
+    write_file(
+      "ends.json",
+      `
+        {"readouts": [{
+          "name": "battery", "rounding": "nearest", "max_error": 2, "steps": [{"step": 1}],
+          "min_shown": 0, "max_shown": 100, "hysteresis": [0.5]
+        }, {
+          "name": "coarse", "rounding": "nearest", "max_error": 2, "steps": [{"step": 10}],
+          "column": "battery", "min_shown": 0, "max_shown": 100, "hysteresis": [0.5]
+        }]}
+        `,
+    )
+    write_file("under.csv", "time,battery\n0,4\n1,-2\n2,-2.5\n")
+    expected = """
+      battery (rounds to nearest): NO SETTING PASSES
+        Tried 2 amounts on 3 samples, and 0 passed.
+        Even plain rounding shows 0 for -2.5 at under.csv:4 (error 2.5, limit 2).
+        Use a lower min_shown, or a looser limit.
+
+      coarse (rounds to nearest): NO SETTING PASSES
+        Tried 2 amounts on 3 samples, and 0 passed.
+        Even plain rounding shows 0 for 4 at under.csv:2 (error 4, limit 2).
+        Use finer steps there, or a looser limit.
+
+      """
+    expect run_command("ends.json under.csv") == CommandResult { exit_code: 1, stdout: expected }
   })
 }
 
