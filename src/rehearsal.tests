@@ -248,6 +248,16 @@ fn ModelReadout.breach_text(self, breach: Breach) -> Text {
     + " at {trace_name(breach.drive)}:{sample.row + 2} (error {number(error)}, limit {number(limit)})"
 }
 
+// Finer steps can help just if they could show the source itself, which they can't past an end.
+fn ModelReadout.remedy(self, breach: Breach) -> Str {
+  source = @drives[breach.drive][breach.sample].source
+  match (source - small.model_stop(@display, source)).sign() {
+    0 => "finer steps there"
+    1 => "a higher max_shown"
+    else => "a lower min_shown"
+  }
+}
+
 fn score_text(hysteresis: Int, score: Score) -> Text {
   "{number(hysteresis)} {score.reversals} {score.changes} {number(score.worst_error)}"
 }
@@ -297,7 +307,7 @@ fn ModelReadout.summary(self) -> Text {
     :passed(score) => score
     :rejected(breach) => {
       return "{title}: NO SETTING PASSES\n{@coverage()}"
-        + "Even plain rounding {@breach_text(breach)}.\nUse finer steps there, or a looser limit.\n"
+        + "Even plain rounding {@breach_text(breach)}.\nUse {@remedy(breach)}, or a looser limit.\n"
     }
   }
 

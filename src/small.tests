@@ -76,7 +76,7 @@ pub fn model_replay(display: Display, sources: [Value], hysteresis: Int) -> List
 
 // Returns what's shown where the digits would be `value`. Unlike the program, the model goes on
 // from `value`, and not from what's shown.
-fn model_stop(display: Display, value: Int) -> Int {
+pub fn model_stop(display: Display, value: Int) -> Int {
   if display.max_shown is some(end) and value > end { return end }
   if display.min_shown is some(end) and value < end { return end }
   value
