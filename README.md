@@ -90,7 +90,8 @@ Numbers in the rules are from 0 to a billion, with at most six places. The ends 
 far below 0.
 
 Plain rounding stops at the ends too, and every score, timeline and "safe up to" goes by the stopped digits. A
-source past an end is an ordinary sample, so 100 for 103 is an error of 3.
+source past an end is an ordinary sample, so 100 for 103 is an error of 3. If that's why no setting passes, the
+summary suggests a higher `max_shown` or a lower `min_shown`, and not finer steps.
 
 With `nearest`, a source at or past an end shows that end, whatever the hysteresis, so a full battery shows 100
 and a flat one 0. The digits leave the end by the usual rule. The other two roundings don't go straight to an end,

@@ -51,6 +51,15 @@ fn breach_text(breach: Breach, study: Study, traces: [Trace]) -> Text {
     + " (error {error}, limit {limit})"
 }
 
+// No step can take the digits closer to a source that's past an end.
+fn remedy(breach: Breach, study: Study) -> Str {
+  display = study.readout.display
+  source = study.drives[breach.drive][breach.sample]
+  if display.max_shown is some(most) and source > most { return "a higher max_shown" }
+  if display.min_shown is some(least) and source < least { return "a lower min_shown" }
+  "finer steps there"
+}
+
 fn score_cells(hysteresis: Int, score: Score) -> List<Text> {
   [amount.text(hysteresis), "{score.reversals}", "{score.changes}", amount.text(score.worst_error)]
 }
@@ -144,7 +153,7 @@ pub fn text(study: Study, traces: [Trace]) -> Text {
     return headline(study)
       + coverage(study, traces)
       + line("  Even plain rounding {breach_text(breach, study, traces)}.")
-      + line("  Use finer steps there, or a looser limit.")
+      + line("  Use {remedy(breach, study)}, or a looser limit.")
       + safety_text(study)
   }
 
