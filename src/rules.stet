@@ -62,6 +62,8 @@ spec fn is_as_written(band: Band, entry: StepEntry, readout_limit: Number?) -> B
 }
 
 fn read_band(entry: StepEntry, readout_limit: Number?) -> Band {
+  claim if succeeds { is_as_written(result, entry, readout_limit) }
+
   from = distance(entry.from)
   step = distance(entry.step)
   if step == 0 { fail Invalid { message: "a step can't be 0" } }
@@ -78,6 +80,11 @@ fn read_band(entry: StepEntry, readout_limit: Number?) -> Band {
 }
 
 fn read_grid(entry: ReadoutEntry) -> Grid {
+  claim if succeeds {
+    result.bands.size == entry.steps.size
+      and every i, band in result.bands { is_as_written(band, entry.steps[i], entry.max_error) }
+  }
+
   bands = entry.steps.map(step => read_band(step, entry.max_error))
   if bands.first()?.from != 0 {
     fail Invalid { message: "\"steps\" must begin with one from 0" }
