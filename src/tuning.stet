@@ -163,13 +163,6 @@ pub proof fn plain_passes_if_any_amount_does(
   claim if judge(display, drives, hysteresis) is :passed(_) {
     judge(display, drives, 0) is :passed(_)
   }
-
-  prove every drive in drives {
-    every i, source in drive {
-      (display.replay(drive, 0)[i] - source).abs()
-        <= (display.replay(drive, hysteresis)[i] - source).abs()
-    }
-  }
 }
 
 // Lag is only worth having where it stops flicker, so the number of changes decides nothing.
