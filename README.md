@@ -208,7 +208,7 @@ The display
   as the gauge.
 - The digits lag by no more than the hysteresis. Apart from an exact zero, each value is between what plain
   rounding gives for the source minus that amount, and for the source plus it. They can stay that far behind
-  for as long as the source rests.
+  for as long as the source rests, unless that's at or past an end with `nearest`.
 - With no hysteresis, each value is the closest one permitted, and a tie goes away from zero.
 
 The tuning
