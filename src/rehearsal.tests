@@ -36,7 +36,7 @@ data ModelReadout {
   listed: List<small.Hysteresis>,
   drives: List<List<Sample>>,
   trials: List<Trial>,
-  best: Choice?,
+  steadiest: Choice?,
   span: (Int, Int),
   safety: List<StepSafety>?,  // This is none without `--safe`.
 }
@@ -112,7 +112,7 @@ fn model_readout(
     listed: plan.listed,
     drives,
     trials,
-    best: small.model_choice(trials),
+    steadiest: small.model_choice(trials),
     span,
     safety: if is_safe { model_safety(display, span) } else { none },
   }
@@ -228,7 +228,7 @@ pub fn Rehearsal.csv(self) -> Text {
   for readout in @readouts {
     for drive, samples in readout.drives {
       plain = readout.replay(drive, 0)
-      tuned = readout.advice().map(best => readout.replay(drive, best.hysteresis))
+      tuned = readout.advice().map(advice => readout.replay(drive, advice.hysteresis))
       for i, sample in samples {
         shown = if tuned is some(timeline) { readout.digits(timeline[i]) } else { "" }
         text += "{readout.name},{trace_name(drive)},{time_at(drive, sample.row)},"
@@ -311,7 +311,7 @@ fn ModelReadout.summary(self) -> Text {
     }
   }
 
-  best = @best else panic("plain rounding passed")
+  steadiest = @steadiest else panic("plain rounding passed")
   failures = @trials.filter_map(trial => {
     :rejected(breach) = trial.outcome else return none
     "The least that fails is {number(trial.hysteresis)}: it {@breach_text(breach)}.\n"
@@ -328,7 +328,7 @@ fn ModelReadout.summary(self) -> Text {
   "{title}: {verdict}\n"
     + "hysteresis reversals changes worst error\n"
     + "plain {score_text(0, plain)}\n"
-    + "steadiest {score_text(best.hysteresis, best.score)}\n"
+    + "steadiest {score_text(steadiest.hysteresis, steadiest.score)}\n"
     + safe_row
     + @coverage()
     + failures.first_items(1).join("")
@@ -352,10 +352,10 @@ fn ModelReadout.trials_text(self) -> Text {
 }
 
 fn ModelReadout.timeline(self, drive: Size) -> Text? {
-  best = try @advice()
+  advice = try @advice()
   if @drives[drive].is_empty() { return none }
 
-  shown = @replay(drive, best.hysteresis)
+  shown = @replay(drive, advice.hysteresis)
   plain = @replay(drive, 0)
   var text = "Timeline of {@name} in {trace_name(drive)}\ntime source driver sees\n", start = 0
   for hold in shown.chunks_by(value => value) {

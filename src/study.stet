@@ -68,9 +68,13 @@ pub fn Study.plain(self) -> Outcome {
   claim result == tuning.judge(@readout.display, @drives, 0)
 
   // If plain rounding fails, so does every amount.
-  claim (result is :passed(_)) == (@tuning.best is not none)
+  claim (result is :passed(_)) == (@tuning.steadiest is not none)
 
-  proof plain_passes_if_any_amount_does(@readout.display, @drives, @tuning.best?.hysteresis else 0)
+  proof plain_passes_if_any_amount_does(
+    @readout.display,
+    @drives,
+    @tuning.steadiest?.hysteresis else 0,
+  )
   @tuning.trials[0].outcome
 }
 
@@ -115,23 +119,23 @@ spec fn Study.may_advise(self, hysteresis: Distance) -> Bool {
 
 // Returns the setting to use: the steadiest that passes, and with `--safe`, that's also safe.
 pub fn Study.advice(self) -> Choice? {
-  claim if @readout.safety is none { result == @tuning.best }
-  claim if result is some(best) {
-    @readout.amounts.has(best.hysteresis)
-      and @may_advise(best.hysteresis)
-      and tuning.judge(@readout.display, @drives, best.hysteresis) == :passed(best.score)
+  claim if @readout.safety is none { result == @tuning.steadiest }
+  claim if result is some(advice) {
+    @readout.amounts.has(advice.hysteresis)
+      and @may_advise(advice.hysteresis)
+      and tuning.judge(@readout.display, @drives, advice.hysteresis) == :passed(advice.score)
   }
 
   // If an amount passes and may be advised, then it or a steadier one is.
   claim every hysteresis in @readout.amounts {
     if @may_advise(hysteresis)
         and tuning.judge(@readout.display, @drives, hysteresis) is :passed(score) {
-      result is some(best) and is_no_worse(best, hysteresis, score)
+      result is some(advice) and is_no_worse(advice, hysteresis, score)
     }
   }
 
-  safety = @readout.safety else return @tuning.best
-  tuning.steadiest(@tuning.trials, safety.margin)
+  safety = @readout.safety else return @tuning.steadiest
+  tuning.steadiest_up_to(@tuning.trials, safety.margin)
 }
 
 // Returns what the driver sees at each sample of one drive, or none if there's no setting to use.
@@ -139,8 +143,8 @@ pub fn Study.timeline(self, drive: Size) -> List<Shown>? {
   require drive < @drives.size
 
   claim (result is none) == (@advice() is none)
-  claim if @advice() is some(best) {
-    result == @readout.display.replay(@drives[drive], best.hysteresis)
+  claim if @advice() is some(advice) {
+    result == @readout.display.replay(@drives[drive], advice.hysteresis)
   }
 
   claim if result is some(timeline) {
@@ -152,8 +156,8 @@ pub fn Study.timeline(self, drive: Size) -> List<Shown>? {
     }
   }
 
-  best = try @advice()
-  @readout.display.replay(@drives[drive], best.hysteresis)
+  advice = try @advice()
+  @readout.display.replay(@drives[drive], advice.hysteresis)
 }
 
 // Returns what plain rounding would show at each sample of one drive.

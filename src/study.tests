@@ -22,5 +22,5 @@ test "the least amount that's rejected is named, in whatever order they were lis
 test "if plain rounding is rejected, nothing is recommended" {
   study = study_of("0.2", ["0,5.3\n"])
   expect study.plain() == :rejected(Breach { drive: 0, sample: 0, shown: 5 * one })
-  expect study.tuning.best is none
+  expect study.tuning.steadiest is none
 }

@@ -123,17 +123,17 @@ fn safety_text(study: Study) -> Text {
     + indented_table(rows, [:right, :right, :right, :right, :right])
 }
 
-const advice = "use hysteresis "
+const advice_prefix = "use hysteresis "
 
 fn verdict(study: Study) -> Text {
-  claim result.starts_with(advice) == (study.advice() is not none)
-  claim if study.advice() is some(best) {
-    spells_with_unit(result.bytes[advice.size..], best.hysteresis, study)
+  claim result.starts_with(advice_prefix) == (study.advice() is not none)
+  claim if study.advice() is some(advice) {
+    spells_with_unit(result.bytes[advice_prefix.size..], advice.hysteresis, study)
   }
 
-  if study.tuning.best is none { return "NO SETTING PASSES" }
-  best = study.advice() else return "NO SETTING IS SAFE"
-  advice + with_unit(amount.text(best.hysteresis), study)
+  if study.tuning.steadiest is none { return "NO SETTING PASSES" }
+  advice = study.advice() else return "NO SETTING IS SAFE"
+  advice_prefix + with_unit(amount.text(advice.hysteresis), study)
 }
 
 fn headline(study: Study) -> Text {
@@ -148,7 +148,7 @@ pub fn text(study: Study, traces: [Trace]) -> Text {
   claim result.starts_with(headline(study))
 
   plain = study.plain()
-  best = study.tuning.best else {
+  steadiest = study.tuning.steadiest else {
     :rejected(breach) = plain else panic("no trial passed")
     return headline(study)
       + coverage(study, traces)
@@ -161,7 +161,7 @@ pub fn text(study: Study, traces: [Trace]) -> Text {
   var rows: List<List<Text>> = [
     [""] + score_headings,
     ["plain"] + score_cells(0, plain_score),
-    ["steadiest"] + score_cells(best.hysteresis, best.score),
+    ["steadiest"] + score_cells(steadiest.hysteresis, steadiest.score),
   ]
   if study.readout.safety is not none and study.advice() is some(safe) {
     rows.push(["steadiest safe"] + score_cells(safe.hysteresis, safe.score))

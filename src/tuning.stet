@@ -14,7 +14,9 @@ pub data Breach { drive: Size, sample: Size, shown: Shown }
 pub type Outcome = passed(Score) | rejected(Breach)
 pub data Trial { hysteresis: Distance, outcome: Outcome }
 pub data Choice { hysteresis: Distance, score: Score }
-pub data Tuning { trials: List<Trial>, best: Choice? }
+
+// `steadiest` goes by the recorded drives alone. `Study.advice` decides what to recommend.
+pub data Tuning { trials: List<Trial>, steadiest: Choice? }
 
 spec fn is_change(timeline: [Shown], at: Int) -> Bool {
   0 < at < timeline.size and timeline[at] != timeline[at - 1]
@@ -168,43 +170,43 @@ pub proof fn plain_passes_if_any_amount_does(
 // Lag is only worth having where it stops flicker, so the number of changes decides nothing.
 fn rank(hysteresis: Distance, score: Score) -> (Int, Int) { (score.reversals, hysteresis) }
 
-// Only the amounts up to `most` count.
-pub fn steadiest(trials: [Trial], most: Int) -> Choice? {
+// Returns the steadiest of the trials that passed with an amount of `most` or less.
+pub fn steadiest_up_to(trials: [Trial], most: Int) -> Choice? {
   claim (result is none)
     == every trial in trials { trial.hysteresis > most or trial.outcome is :rejected(_) }
 
-  claim if result is some(best) {
-    best.hysteresis <= most and any trial in trials {
-      trial.hysteresis == best.hysteresis and trial.outcome == :passed(best.score)
+  claim if result is some(choice) {
+    choice.hysteresis <= most and any trial in trials {
+      trial.hysteresis == choice.hysteresis and trial.outcome == :passed(choice.score)
     }
   }
 
-  claim if result is some(best) {
+  claim if result is some(choice) {
     every trial in trials {
       if trial.hysteresis <= most and trial.outcome is :passed(score) {
-        is_no_worse(best, trial.hysteresis, score)
+        is_no_worse(choice, trial.hysteresis, score)
       }
     }
   }
 
-  var best: Choice? = none
+  var choice: Choice? = none
   for trial in trials {
     if trial.hysteresis > most { continue }
     :passed(score) = trial.outcome else continue
-    if best is some(leader)
+    if choice is some(leader)
         and rank(leader.hysteresis, leader.score) <= rank(trial.hysteresis, score) {
       continue
     }
 
-    best = Choice { hysteresis: trial.hysteresis, score }
+    choice = Choice { hysteresis: trial.hysteresis, score }
   }
 
-  best
+  choice
 }
 
-pub spec fn is_no_worse(best: Choice, hysteresis: Int, score: Score) -> Bool {
-  if best.score.reversals != score.reversals { return best.score.reversals < score.reversals }
-  best.hysteresis <= hysteresis
+pub spec fn is_no_worse(choice: Choice, hysteresis: Int, score: Score) -> Bool {
+  if choice.score.reversals != score.reversals { return choice.score.reversals < score.reversals }
+  choice.hysteresis <= hysteresis
 }
 
 // Every amount is tried, because a larger one can pass where a smaller one doesn't.
@@ -215,31 +217,30 @@ pub fn tune(display: Display, drives: [Drive], amounts: [Distance]) -> Tuning {
     trial.hysteresis == amounts[i] and trial.outcome == judge(display, drives, amounts[i])
   }
 
-  // What's recommended keeps to the error limit on every sample of every drive.
-  claim if result.best is some(best) {
-    amounts.has(best.hysteresis) and every drive in drives {
-      stays_within_limit(display, display.replay(drive, best.hysteresis), drive)
+  // The steadiest keeps to the error limit on every sample of every drive.
+  claim if result.steadiest is some(choice) {
+    amounts.has(choice.hysteresis) and every drive in drives {
+      stays_within_limit(display, display.replay(drive, choice.hysteresis), drive)
     }
   }
 
-  // If an amount passes, then it or a steadier one is recommended.
+  // If an amount passes, then it or a steadier one is chosen.
   claim every hysteresis in amounts {
     if judge(display, drives, hysteresis) is :passed(score) {
-      result.best is some(best) and is_no_worse(best, hysteresis, score)
+      result.steadiest is some(choice) and is_no_worse(choice, hysteresis, score)
     }
   }
 
-  // Nobody is told to add lag where plain rounding doesn't flicker.
+  // No lag is added where plain rounding doesn't flicker.
   claim if amounts.has(0) and judge(display, drives, 0) is :passed(plain) and plain.reversals == 0 {
-    result.best is some(best) and best.hysteresis == 0
+    result.steadiest is some(choice) and choice.hysteresis == 0
   }
 
-  claim if result.best is some(best) {
-    judge(display, drives, best.hysteresis) == :passed(best.score)
+  claim if result.steadiest is some(choice) {
+    judge(display, drives, choice.hysteresis) == :passed(choice.score)
   }
 
   trials =
     amounts.map(hysteresis => Trial { hysteresis, outcome: judge(display, drives, hysteresis) })
-  best = steadiest(trials, largest)
-  Tuning { trials, best }
+  Tuning { trials, steadiest: steadiest_up_to(trials, largest) }
 }

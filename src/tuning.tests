@@ -9,13 +9,13 @@ fn in_tens(rounding: Rounding, max_error: Distance) -> Display {
 test "the least hysteresis that is steadiest wins" {
   tuning = tune(in_tens(:never_overstate, 15), [[1001, 999, 1002, 998]], [9, 0, 2, 3, 4])
   expect tuning.trials[1].outcome == :passed(Score { reversals: 2, changes: 3, worst_error: 9 })
-  expect tuning.best == Choice { hysteresis: 3, score: Score { changes: 1, worst_error: 12 } }
+  expect tuning.steadiest == Choice { hysteresis: 3, score: Score { changes: 1, worst_error: 12 } }
 }
 
 test "one sample of one drive is enough to reject the steadiest amount" {
   tuning = tune(in_tens(:never_overstate, 11), [[5], [1001, 999, 1001, 999, 1002]], [0, 2, 3])
   expect tuning.trials[2].outcome == :rejected(Breach { drive: 1, sample: 4, shown: 990 })
-  expect tuning.best?.hysteresis == 2
+  expect tuning.steadiest?.hysteresis == 2
 }
 
 test "of several samples that break the limit, the first is named" {
@@ -28,8 +28,8 @@ test "each drive starts afresh" {
 }
 
 test "nothing is recommended if nothing passes" {
-  expect tune(in_tens(:nearest, 4), [[5]], [0, 1]).best is none
-  expect tune(in_tens(:nearest, 4), [[0]], []).best is none
+  expect tune(in_tens(:nearest, 4), [[5]], [0, 1]).steadiest is none
+  expect tune(in_tens(:nearest, 4), [[0]], []).steadiest is none
 }
 
 test "a larger amount can pass where a smaller one doesn't" {
@@ -41,7 +41,7 @@ test "a larger amount can pass where a smaller one doesn't" {
   ]
   display = Display { grid: Grid { bands }, rounding: :nearest }
   expect judge(display, [[10, 18, 12]], 3) is :rejected(_)
-  expect tune(display, [[10, 18, 12]], [3, 5]).best?.hysteresis == 5
+  expect tune(display, [[10, 18, 12]], [3, 5]).steadiest?.hysteresis == 5
 }
 
 test "tuning agrees with the slow model" (
@@ -61,5 +61,5 @@ test "tuning agrees with the slow model" (
 
   trials = small.model_trials(display, drives, amounts)
   expect tuning.trials == trials
-  expect tuning.best == small.model_choice(trials)
+  expect tuning.steadiest == small.model_choice(trials)
 }
