@@ -109,6 +109,25 @@ pub fn Study.samples_by_band(self) -> List<Int> {
   counts
 }
 
+// What a setting can be chosen for, and what the report calls it.
+pub table Aim    | label: Str {
+  steadiest      | "steadiest"
+  steadiest_safe | "steadiest safe"
+}
+
+// Returns the aim that the advice goes by.
+pub fn Study.aim(self) -> Aim {
+  if @readout.safety is none { :steadiest } else { :steadiest_safe }
+}
+
+// Returns none if no amount meets that aim. Without `--safe`, none is known to be safe.
+pub fn Study.choice_for(self, aim: Aim) -> Choice? {
+  match aim {
+    :steadiest => @tuning.steadiest
+    :steadiest_safe => tuning.steadiest_up_to(@tuning.trials, try @readout.safety?.margin)
+  }
+}
+
 spec fn Study.may_advise(self, hysteresis: Distance) -> Bool {
   if @readout.safety is some(safety) {
     is_safe(@readout.display, safety.span, hysteresis)
@@ -134,8 +153,7 @@ pub fn Study.advice(self) -> Choice? {
     }
   }
 
-  safety = @readout.safety else return @tuning.steadiest
-  tuning.steadiest_up_to(@tuning.trials, safety.margin)
+  @choice_for(@aim())
 }
 
 // Returns what the driver sees at each sample of one drive, or none if there's no setting to use.

@@ -3,7 +3,7 @@ import printf
 import unicode
 import ./amount
 import ./safety { Margin, up_to }
-import ./study { Study }
+import ./study { Aim, Study }
 import ./trace { Trace }
 import ./tuning { Breach, Score }
 
@@ -60,11 +60,38 @@ fn remedy(breach: Breach, study: Study) -> Str {
   "finer steps there"
 }
 
+// Says why the least amount that fails does. It's empty if they all pass.
+fn rejection_text(study: Study, traces: [Trace]) -> Text {
+  proved require study.is_of(traces)
+
+  (least, breach) = study.least_rejected() else return ""
+  reason = breach_text(breach, study, traces)
+  if least == 0 {
+    line("  Even plain rounding {reason}.")
+      + line("  Use {remedy(breach, study)}, or a looser limit.")
+  } else {
+    line("  The least that fails is {amount.text(least)}: it {reason}.")
+  }
+}
+
 fn score_cells(hysteresis: Int, score: Score) -> List<Text> {
   [amount.text(hysteresis), "{score.reversals}", "{score.changes}", amount.text(score.worst_error)]
 }
 
 const score_headings: List<Text> = ["hysteresis", "reversals", "changes", "worst error"]
+
+// Compares plain rounding with the choice for each aim. It's empty if plain rounding fails, since
+// every amount then does.
+fn scores_text(study: Study) -> Text {
+  :passed(plain) = study.plain() else return ""
+  var rows: List<List<Text>> = [[""] + score_headings, ["plain"] + score_cells(0, plain)]
+  for aim in Aim.all {
+    choice = study.choice_for(aim) else continue
+    rows.push([aim.label] + score_cells(choice.hysteresis, choice.score))
+  }
+
+  indented_table(rows, [:left, :right, :right, :right, :right])
+}
 
 fn coverage(study: Study, traces: [Trace]) -> Text {
   trials = study.tuning.trials
@@ -147,42 +174,18 @@ pub fn text(study: Study, traces: [Trace]) -> Text {
 
   claim result.starts_with(headline(study))
 
-  plain = study.plain()
-  steadiest = study.tuning.steadiest else {
-    :rejected(breach) = plain else panic("no trial passed")
-    return headline(study)
-      + coverage(study, traces)
-      + line("  Even plain rounding {breach_text(breach, study, traces)}.")
-      + line("  Use {remedy(breach, study)}, or a looser limit.")
-      + safety_text(study)
-  }
-
-  :passed(plain_score) = plain else panic("hysteresis never makes an error smaller")
-  var rows: List<List<Text>> = [
-    [""] + score_headings,
-    ["plain"] + score_cells(0, plain_score),
-    ["steadiest"] + score_cells(steadiest.hysteresis, steadiest.score),
-  ]
-  if study.readout.safety is not none and study.advice() is some(safe) {
-    rows.push(["steadiest safe"] + score_cells(safe.hysteresis, safe.score))
-  }
-
-  var summary = headline(study)
-    + indented_table(rows, [:left, :right, :right, :right, :right])
+  headline(study)
+    + scores_text(study)
     + coverage(study, traces)
-  if study.least_rejected() is some((hysteresis, breach)) {
-    least = amount.text(hysteresis)
-    summary += line("  The least that fails is {least}: it {breach_text(breach, study, traces)}.")
-  }
-
-  summary + safety_text(study)
+    + rejection_text(study, traces)
+    + safety_text(study)
 }
 
 // The remark beside an amount that passed.
 fn mark(study: Study, hysteresis: Int, advised: Int?) -> Text? {
-  safety = study.readout.safety else return if advised == hysteresis { "steadiest" } else { none }
-  if advised == hysteresis { return "steadiest safe" }
-  if hysteresis > safety.margin { "not safe" } else { none }
+  if advised == hysteresis { return study.aim().label }
+  if study.readout.safety is some(safety) and hysteresis > safety.margin { return "not safe" }
+  none
 }
 
 // Lists every amount that was tried, to show what a little more or less would do.
