@@ -15,12 +15,16 @@ const rules_file = `
 
 const city = "time,range\n0,100.3\n1,99.8\n2,100.1\n3,99.6\n4,100.4\n5,98.9\n6,100.2\n7,99.9\n"
 
-fn with_tool(scene: fn()) {
+// Runs `scene` on a machine that has no files.
+pub fn with_tool(scene: fn()) { scenarios.run(main, autostart: false, scene) }
+
+// Runs `scene` on a machine that has city.csv, and its readout in rules.json.
+pub fn with_city(scene: fn()) {
   files: [(Str, [u8])] = [("rules.json", rules_file), ("city.csv", city)]
   scenarios.run(main, autostart: false, files: files, scene)
 }
 
-fn refused(message: Str) -> CommandResult {
+pub fn refused(message: Str) -> CommandResult {
   CommandResult { exit_code: 2, stderr: "steady-digits: {message}\n" }
 }
 
@@ -42,7 +46,7 @@ const city_report = """
   """
 
 test "reports the steadiest amount that passes, and its timeline" with scenarios {
-  with_tool(
+  with_city(
     () => expect run_command("rules.json city.csv") == CommandResult { stdout: city_report }
   )
 }
@@ -80,7 +84,7 @@ test "a drive with no flicker gets no hysteresis" with scenarios {
 }
 
 test "a sample in a second trace rules an amount out" with scenarios {
-  with_tool(() => {
+  with_city(() => {
     write_file("hill.csv", "time,range\n0,50\n1,\n2,51.9\n")
     expect run_command("rules.json city.csv hill.csv").stdout.contains(
       "The least that fails is 1: it shows 50 for 51.9 at hill.csv:4 (error 1.9, limit 1.5)."
@@ -89,7 +93,7 @@ test "a sample in a second trace rules an amount out" with scenarios {
 }
 
 test "exits with 1 if a readout can't pass, and still tunes the others" with scenarios {
-  with_tool(() => {
+  with_city(() => {
     write_file(
       "two.json",
       `
@@ -127,7 +131,7 @@ test "exits with 1 if a readout can't pass, and still tunes the others" with sce
 }
 
 test "bad input is named, and nothing is reported" with scenarios {
-  with_tool(() => {
+  with_city(() => {
     write_file("bad.csv", "time,range\n0,full\n")
     write_file("latin1.csv", concat(["time,range,", [0xb0], "C\n0,99,3\n"]))
     write_file("empty.json", `{"readouts": []}`)
@@ -300,7 +304,7 @@ test "an exact 0 is shown from either side, and the digits go on from there" wit
 }
 
 test "--trials lists every amount" with scenarios {
-  with_tool(() => {
+  with_city(() => {
     trials = """
       Trials of range
         hysteresis  reversals  changes  worst error
@@ -317,7 +321,7 @@ test "--trials lists every amount" with scenarios {
 }
 
 test "--csv saves every sample" with scenarios {
-  with_tool(() => {
+  with_city(() => {
     expect run_command("rules.json city.csv --csv out.csv") == CommandResult { stdout: city_report }
     expect read_file("out.csv") == """
       readout,trace,time,source,plain,shown
@@ -345,7 +349,7 @@ test "--csv shows nothing for a readout that can't pass" with scenarios {
 }
 
 test "--csv never overwrites an input" with scenarios {
-  with_tool(() => {
+  with_city(() => {
     expect run_command("rules.json city.csv --csv ./city.csv")
       == refused("./city.csv: --csv would overwrite an input")
     expect run_command("rules.json city.csv --csv rules.json")
@@ -359,7 +363,7 @@ fn not_an_export(name: Str) -> CommandResult {
 }
 
 test "--csv leaves a drive alone if the output's name was forgotten" with scenarios {
-  with_tool(() => {
+  with_city(() => {
     write_file("hill.csv", "time,range\n0,50.5\n1,49.5\n")
     expect run_command("rules.json --csv city.csv hill.csv") == not_an_export("city.csv")
     expect read_file("city.csv") == city
@@ -367,7 +371,7 @@ test "--csv leaves a drive alone if the output's name was forgotten" with scenar
 }
 
 test "--csv leaves a file alone if it may be written but not read" with scenarios {
-  with_tool(() => {
+  with_city(() => {
     write_file("locked.csv", city)
     file_details.chmod("locked.csv", 0o200)
     expect run_command("rules.json city.csv --csv locked.csv") == not_an_export("locked.csv")
@@ -404,7 +408,7 @@ test "--csv replaces a file exactly if it's empty or an export" (
   naming: Naming,
 ) with scenarios {
   before = concat([pieces.first_items(3).map(piece => piece.text).join(""), rest else []])
-  with_tool(() => {
+  with_city(() => {
     write_file("file.csv", before)
     file_details.make_symlink("file.csv", "link.csv")
     file_details.make_symlink("link.csv", "far.csv")
@@ -428,7 +432,7 @@ test "--csv replaces a file exactly if it's empty or an export" (
 }
 
 test "whatever fails, the CSV is the old one or the new one" with scenarios {
-  with_tool(() => {
+  with_city(() => {
     write_file("out.csv", "readout,trace,time,source,plain,shown\nrange,old.csv,0,7.5,7,7\n")
     check_all_or_nothing("rules.json city.csv --csv out.csv")
   })
@@ -471,7 +475,7 @@ const near_150 = "time,range\n0,151.0\n1,149.8\n2,150.6\n3,149.5\n4,151.7\n5,149
   + "7,149.9\n8,144.2\n9,145.3\n10,153.4\n"
 
 test "--safe needs a span" with scenarios {
-  with_tool(() => {
+  with_city(() => {
     expect run_command("--safe rules.json city.csv --csv out.csv")
       == refused(`rules.json: range: --safe needs a "span"`)
     expect read_file("out.csv") is none
@@ -796,206 +800,6 @@ test "a step's samples are counted by size, in every trace, without commas" with
   })
 }
 
-test "a full battery stops at max_shown" with scenarios {
-  with_tool(() => {
-    write_file(
-      "ends.json",
-      `
-        {"readouts": [{
-          "name": "battery", "unit": "%", "rounding": "nearest", "max_error": 2,
-          "steps": [{"step": 1}], "min_shown": 0, "max_shown": 100, "hysteresis": [0.2, 0.5]
-        }]}
-        `,
-    )
-    write_file(
-      "full.csv",
-      "time,battery\n0,98.8\n1,99.7\n2,100.6\n3,100.3\n4,100.7\n5,100.4\n6,102\n",
-    )
-    expected = """
-      battery (rounds to nearest): use hysteresis 0 %
-                   hysteresis  reversals  changes  worst error
-        plain               0          0        1            2
-        steadiest           0          0        1            2
-        Tried 3 amounts on 7 samples, and 3 passed.
-
-      Timeline of battery in full.csv
-        time  source  driver sees
-           0    98.8         99 %
-           1    99.7        100 %
-
-      """
-    expect run_command("ends.json full.csv") == CommandResult { stdout: expected }
-  })
-}
-
-test "a flat battery stops at min_shown, in the CSV's plain column too" with scenarios {
-  with_tool(() => {
-    write_file(
-      "ends.json",
-      `
-        {"readouts": [{
-          "name": "battery", "unit": "%", "rounding": "nearest", "max_error": 2,
-          "steps": [{"step": 1}], "min_shown": 0, "hysteresis": [0.3]
-        }]}
-        `,
-    )
-    write_file("flat.csv", "time,battery\n0,-0.8\n1,-0.3\n2,-0.6\n3,0.6\n4,0.4\n5,0.9\n6,2.1\n")
-    expected = """
-      readout,trace,time,source,plain,shown
-      battery,flat.csv,0,-0.8,0,0
-      battery,flat.csv,1,-0.3,0,0
-      battery,flat.csv,2,-0.6,0,0
-      battery,flat.csv,3,0.6,1,0
-      battery,flat.csv,4,0.4,0,0
-      battery,flat.csv,5,0.9,1,1
-      battery,flat.csv,6,2.1,2,2
-      battery (rounds to nearest): use hysteresis 0.3 %
-                   hysteresis  reversals  changes  worst error
-        plain               0          2        4          0.8
-        steadiest         0.3          0        2          0.8
-        Tried 2 amounts on 7 samples, and 2 passed.
-
-      Timeline of battery in flat.csv
-        time  source  driver sees
-           0    -0.8          0 %  holds through 2 plain changes
-           5     0.9          1 %
-           6     2.1          2 %
-
-      """
-    expect run_command("--csv /dev/stdout ends.json flat.csv") == CommandResult { stdout: expected }
-  })
-}
-
-test "the trials go by the stopped digits" with scenarios {
-  with_tool(() => {
-    write_file(
-      "ends.json",
-      `
-        {"readouts": [{
-          "name": "range", "unit": "km", "rounding": "never_overstate", "max_error": 3,
-          "steps": [{"step": 1}, {"from": 300, "step": 10, "max_error": 15}], "max_shown": 990,
-          "hysteresis": [1, 2, 9]
-        }]}
-        `,
-    )
-    write_file(
-      "long.csv",
-      "time,range\n0,1003\n1,999\n2,1001\n3,989.5\n4,991\n5,988\n6,996\n7,979\n",
-    )
-    expected = """
-      range (never overstates): use hysteresis 2 km
-                   hysteresis  reversals  changes  worst error
-        plain               0          4        5           13
-        steadiest           2          2        3           13
-        Tried 4 amounts on 8 samples, and 3 passed.
-        The least that fails is 9: it shows 980 for 996 at long.csv:8 (error 16, limit 15).
-
-      Trials of range
-        hysteresis  reversals  changes  worst error
-                 0          4        5           13
-                 1          4        5           13
-                 2          2        3           13  steadiest
-                 9          -        -            -  rejected: shows 980 for 996 at long.csv:8 (error 16, limit 15)
-
-      Timeline of range in long.csv
-        time  source  driver sees
-           0    1003       990 km
-           3   989.5       980 km  holds through 2 plain changes
-           6     996       990 km
-           7     979       970 km
-
-      """
-    expect run_command("--trials ends.json long.csv") == CommandResult { stdout: expected }
-  })
-}
-
-test "an end may be below zero" with scenarios {
-  with_tool(() => {
-    write_file(
-      "ends.json",
-      `
-        {"readouts": [{
-          "name": "coolant", "unit": "C", "rounding": "never_understate", "max_error": 3,
-          "steps": [{"step": 0.5}], "min_shown": -20, "hysteresis": [0.2]
-        }]}
-        `,
-    )
-    write_file(
-      "cold.csv",
-      "time,coolant\n0,-22.3\n1,-21.1\n2,-21.6\n3,-20\n4,-19.9\n5,-20.1\n6,-19.2\n",
-    )
-    expected = """
-      coolant (never understates): use hysteresis 0.2 C
-                   hysteresis  reversals  changes  worst error
-        plain               0          2        3          2.3
-        steadiest         0.2          0        2          2.3
-        Tried 2 amounts on 7 samples, and 2 passed.
-
-      Timeline of coolant in cold.csv
-        time  source  driver sees
-           0   -22.3      -20.0 C
-           4   -19.9      -19.5 C  holds through 1 plain change
-           6   -19.2      -19.0 C
-
-      """
-    expect run_command("ends.json cold.csv") == CommandResult { stdout: expected }
-  })
-}
-
-test "a source past an end can still break the limit" with scenarios {
-  with_tool(() => {
-    write_file(
-      "ends.json",
-      `
-        {"readouts": [{
-          "name": "battery", "unit": "%", "rounding": "nearest", "max_error": 2,
-          "steps": [{"step": 1}], "max_shown": 100, "hysteresis": [0.5]
-        }]}
-        `,
-    )
-    write_file("over.csv", "time,battery\n0,99.2\n1,102\n2,103\n")
-    expected = """
-      battery (rounds to nearest): NO SETTING PASSES
-        Tried 2 amounts on 3 samples, and 0 passed.
-        Even plain rounding shows 100 for 103 at over.csv:4 (error 3, limit 2).
-        Use a higher max_shown, or a looser limit.
-
-      """
-    expect run_command("ends.json over.csv") == CommandResult { exit_code: 1, stdout: expected }
-  })
-}
-
-test "a lower min_shown is advised only for a source that's below it" with scenarios {
-  with_tool(() => {
-    write_file(
-      "ends.json",
-      `
-        {"readouts": [{
-          "name": "battery", "rounding": "nearest", "max_error": 2, "steps": [{"step": 1}],
-          "min_shown": 0, "max_shown": 100, "hysteresis": [0.5]
-        }, {
-          "name": "coarse", "rounding": "nearest", "max_error": 2, "steps": [{"step": 10}],
-          "column": "battery", "min_shown": 0, "max_shown": 100, "hysteresis": [0.5]
-        }]}
-        `,
-    )
-    write_file("under.csv", "time,battery\n0,4\n1,-2\n2,-2.5\n")
-    expected = """
-      battery (rounds to nearest): NO SETTING PASSES
-        Tried 2 amounts on 3 samples, and 0 passed.
-        Even plain rounding shows 0 for -2.5 at under.csv:4 (error 2.5, limit 2).
-        Use a lower min_shown, or a looser limit.
-
-      coarse (rounds to nearest): NO SETTING PASSES
-        Tried 2 amounts on 3 samples, and 0 passed.
-        Even plain rounding shows 0 for 4 at under.csv:2 (error 4, limit 2).
-        Use finer steps there, or a looser limit.
-
-      """
-    expect run_command("ends.json under.csv") == CommandResult { exit_code: 1, stdout: expected }
-  })
-}
-
 test "what's safe goes by the stopped digits" with scenarios {
   with_tool(() => {
     write_file(
@@ -1031,190 +835,6 @@ test "what's safe goes by the stopped digits" with scenarios {
 
       """
     expect run_command("--safe ends.json top.csv") == CommandResult { stdout: expected }
-  })
-}
-
-test "a bad end is named, and there's no report or CSV" with scenarios {
-  with_tool(() => {
-    write_file(
-      "ends.json",
-      `
-        {"readouts": [{
-          "name": "range", "rounding": "never_overstate", "max_error": 15,
-          "steps": [{"step": 1}, {"from": 300, "step": 10}], "max_shown": 999
-        }]}
-        `,
-    )
-    write_file("d.csv", "time,range\n0,500\n")
-    expect run_command("ends.json d.csv --csv out.csv")
-      == refused(`ends.json: range: "max_shown" 999 isn't a multiple of the step for its size, 10`)
-
-    write_file(
-      "ends.json",
-      `
-        {"readouts": [{
-          "name": "battery", "unit": "%", "rounding": "nearest", "max_error": 2,
-          "steps": [{"step": 1}], "min_shown": 100, "max_shown": 100
-        }]}
-        `,
-    )
-    write_file("d.csv", "time,battery\n0,100\n")
-    expect run_command("ends.json d.csv --csv out.csv")
-      == refused(`ends.json: battery: "min_shown" must be less than "max_shown"`)
-    expect read_file("out.csv") is none
-  })
-}
-
-test "an end that can't be kept is refused, and there's no report or CSV" with scenarios {
-  with_tool(() => {
-    write_file(
-      "ends.json",
-      `
-        {"readouts": [{
-          "name": "battery", "rounding": "never_overstate", "max_error": 3, "steps": [{"step": 1}],
-          "min_shown": 0, "max_shown": 100
-        }]}
-        `,
-    )
-    write_file("d.csv", "time,battery\n0,1.2\n1,0.9\n2,1.9\n3,0.9\n4,-0.3\n5,0.2\n6,0.5\n7,0.6\n")
-    expect run_command("ends.json d.csv --csv out.csv")
-      == refused(`ends.json: battery: "min_shown" can't be kept with "never_overstate"`)
-
-    // These samples are nowhere near an end.
-    write_file(
-      "ends.json",
-      `
-        {"readouts": [{
-          "name": "battery", "rounding": "never_understate", "max_error": 2, "steps": [{"step": 1}],
-          "min_shown": 0, "max_shown": 100
-        }]}
-        `,
-    )
-    write_file("d.csv", "time,battery\n0,50.2\n1,49.8\n")
-    expect run_command("ends.json d.csv --csv out.csv")
-      == refused(`ends.json: battery: "max_shown" can't be kept with "never_understate"`)
-
-    write_file(
-      "ends.json",
-      `
-        {"readouts": [{
-          "name": "battery", "rounding": "nearest", "max_error": 5, "steps": [{"step": 1}],
-          "min_shown": 5, "exact_zero": true
-        }]}
-        `,
-    )
-    write_file("d.csv", "time,battery\n0,0.1\n1,0\n2,0.1\n3,0\n")
-    expect run_command("ends.json d.csv --csv out.csv")
-      == refused(`ends.json: battery: a "min_shown" above 0 can't be kept with "exact_zero"`)
-    expect read_file("out.csv") is none
-  })
-}
-
-test "a full battery shows 100 and a flat one 0, whatever the amount" with scenarios {
-  with_tool(() => {
-    write_file(
-      "ends.json",
-      `
-        {"readouts": [{
-          "name": "battery", "unit": "%", "rounding": "nearest", "max_error": 2,
-          "steps": [{"step": 1}], "min_shown": 0, "max_shown": 100, "span": {"min": 0, "max": 100}
-        }]}
-        `,
-    )
-    write_file(
-      "full.csv",
-      "time,battery\n0,97\n1,98.2\n2,96.8\n3,98.2\n4,99\n5,100\n6,100\n7,100\n",
-    )
-    write_file("flat.csv", "time,battery\n0,3\n1,2\n2,1\n3,0\n4,0\n")
-    expected = """
-      battery (rounds to nearest): use hysteresis 0.7 %
-                        hysteresis  reversals  changes  worst error
-        plain                    0          2        8          0.2
-        steadiest              0.7          0        4          1.2
-        steadiest safe         0.7          0        4          1.2
-        Tried 111 amounts on 13 samples, and 111 passed.
-        Safe for sources from 0 to 100: up to 1.5.
-        from  step  limit  samples  safe up to
-           0     1      2       13         1.5
-
-      Timeline of battery in full.csv
-        time  source  driver sees
-           0      97         97 %
-           1    98.2         98 %  holds through 3 plain changes
-           5     100        100 %
-
-      Timeline of battery in flat.csv
-        time  source  driver sees
-           0       3          3 %  holds through 1 plain change
-           2       1          2 %
-           3       0          0 %
-
-      """
-    expect run_command("--safe ends.json full.csv flat.csv") == CommandResult { stdout: expected }
-  })
-}
-
-test "only nearest goes straight to an end, and the usual rule takes it off again" with scenarios {
-  with_tool(() => {
-    write_file(
-      "ends.json",
-      `
-        {"readouts": [{
-          "name": "battery", "rounding": "nearest", "max_error": 2, "steps": [{"step": 1}],
-          "min_shown": 0, "max_shown": 100, "hysteresis": [0.7]
-        }, {
-          "name": "cautious", "rounding": "never_overstate", "max_error": 2, "steps": [{"step": 1}],
-          "column": "battery", "max_shown": 100, "hysteresis": [0.7]
-        }]}
-        `,
-    )
-    write_file(
-      "top.csv",
-      "time,battery\n0,99.2\n1,99.9\n2,99.3\n3,100.0\n4,99.4\n5,100.1\n6,98.8\n7,98.7\n",
-    )
-    expected = """
-      readout,trace,time,source,plain,shown
-      battery,top.csv,0,99.2,99,99
-      battery,top.csv,1,99.9,100,99
-      battery,top.csv,2,99.3,99,99
-      battery,top.csv,3,100,100,100
-      battery,top.csv,4,99.4,99,100
-      battery,top.csv,5,100.1,100,100
-      battery,top.csv,6,98.8,99,100
-      battery,top.csv,7,98.7,99,99
-      cautious,top.csv,0,99.2,99,99
-      cautious,top.csv,1,99.9,99,99
-      cautious,top.csv,2,99.3,99,99
-      cautious,top.csv,3,100,100,99
-      cautious,top.csv,4,99.4,99,99
-      cautious,top.csv,5,100.1,100,99
-      cautious,top.csv,6,98.8,98,98
-      cautious,top.csv,7,98.7,98,98
-      battery (rounds to nearest): use hysteresis 0.7
-                   hysteresis  reversals  changes  worst error
-        plain               0          5        6          0.4
-        steadiest         0.7          1        2          1.2
-        Tried 2 amounts on 8 samples, and 2 passed.
-
-      cautious (never overstates): use hysteresis 0.7
-                   hysteresis  reversals  changes  worst error
-        plain               0          3        4          0.9
-        steadiest         0.7          0        1          1.1
-        Tried 2 amounts on 8 samples, and 2 passed.
-
-      Timeline of battery in top.csv
-        time  source  driver sees
-           0    99.2           99  holds through 2 plain changes
-           3     100          100  holds through 3 plain changes
-           7    98.7           99
-
-      Timeline of cautious in top.csv
-        time  source  driver sees
-           0    99.2           99  holds through 3 plain changes
-           6    98.8           98
-
-      """
-    expect run_command("--csv /dev/stdout ends.json top.csv") == CommandResult { stdout: expected }
   })
 }
 
