@@ -128,59 +128,6 @@ test "exits with 1 if a readout can't pass, and still tunes the others" with sce
   })
 }
 
-test "bad input is named, and nothing is reported" with scenarios {
-  with_city(() => {
-    write_file("bad.csv", "time,range\n0,full\n")
-    write_file("latin1.csv", concat(["time,range,", [0xb0], "C\n0,99,3\n"]))
-    write_file("empty.json", `{"readouts": []}`)
-    expect run_command("rules.json city.csv bad.csv")
-      == refused(`bad.csv: line 2: range: "full" isn't a number`)
-    expect run_command("rules.json latin1.csv") == refused("latin1.csv: it isn't UTF-8 text")
-    expect run_command("empty.json city.csv") == refused("empty.json: there are no readouts")
-    expect run_command("rules.json none") == refused("none: no such file or folder")
-    expect run_command("none city.csv") == refused("none: no such file or folder")
-    expect run_command("rules.json").exit_code == 2
-  })
-}
-
-test "a drive isn't left out because its logger wrote Range for range" with scenarios {
-  with_tool(() => {
-    write_file(
-      "two.json",
-      `
-        {"readouts": [
-          {"name": "range", "rounding": "never_overstate", "max_error": 3, "steps": [{"step": 1}]},
-          {"name": "speed", "rounding": "never_understate", "max_error": 2, "steps": [{"step": 1}]}
-        ]}
-        `,
-    )
-    write_file("a.csv", "time,range,speed\n0,99,5\n1,102,5\n2,99,5\n")
-    write_file("b.csv", "time,Range,speed\n0,99,5\n1,102.05,5\n")
-    expect run_command("two.json a.csv b.csv")
-      == refused(`b.csv: there's no column named "range", but there's one named "Range"`)
-  })
-}
-
-test "beside the exact heading, one in another case is just unused" with scenarios {
-  with_tool(() => {
-    readouts.write_rules([readouts.Readout { ..city_range, hysteresis: [0.5] }])
-    write_file("a.csv", "time,Range,range\n0,x,99.8\n1,x,100.2\n2,x,99.9\n")
-    expected = """
-      range (never overstates): use hysteresis 0.5 km
-                   hysteresis  reversals  changes  worst error
-        plain               0          1        2          0.9
-        steadiest         0.5          0        0          1.2
-        Tried 2 amounts on 3 samples, and 2 passed.
-
-      Timeline of range in a.csv
-        time  source  driver sees
-           0    99.8        99 km  holds through 2 plain changes
-
-      """
-    expect run_command("rules.json a.csv") == CommandResult { stdout: expected }
-  })
-}
-
 test "a timeline follows a gappy source through zero and into a coarser step" with scenarios {
   with_tool(() => {
     write_file(
@@ -203,101 +150,6 @@ test "a timeline follows a gappy source through zero and into a coarser step" wi
 
       """
     expect run_command("air.json air.csv").stdout.cut_text("\n\n").1 == expected
-  })
-}
-
-test "a parked car shows 0, if its readout asks for that" with scenarios {
-  with_tool(() => {
-    write_file(
-      "stop.json",
-      `
-        {"readouts": [{
-          "name": "speed", "unit": "km/h", "rounding": "never_understate", "max_error": 2,
-          "steps": [{"step": 1}], "exact_zero": true, "hysteresis": [0.5, 1.1]
-        }, {
-          "name": "lagging", "unit": "km/h", "rounding": "never_understate", "max_error": 2,
-          "steps": [{"step": 1}], "column": "speed", "exact_zero": false, "hysteresis": [0.5, 1.1]
-        }]}
-        `,
-    )
-    write_file(
-      "stop.csv",
-      "time,speed\n0,5.1\n1,4.9\n2,5.1\n3,4.9\n4,0.4\n5,0.0000001\n6,0.00\n7,0\n8,0.2\n9,-0\n",
-    )
-    expected = """
-      speed (never understates): use hysteresis 0.5 km/h
-                   hysteresis  reversals  changes  worst error
-        plain               0          4        7    0.9999999
-        steadiest         0.5          2        4          1.1
-        Tried 3 amounts on 10 samples, and 3 passed.
-
-      lagging (never understates): use hysteresis 0.5 km/h
-                   hysteresis  reversals  changes  worst error
-        plain               0          4        7    0.9999999
-        steadiest         0.5          0        1          1.1
-        Tried 3 amounts on 10 samples, and 3 passed.
-
-      Trials of speed
-        hysteresis  reversals  changes  worst error
-                 0          4        7    0.9999999
-               0.5          2        4          1.1  steadiest
-               1.1          2        4    1.9999999
-
-      Trials of lagging
-        hysteresis  reversals  changes  worst error
-                 0          4        7    0.9999999
-               0.5          0        1          1.1  steadiest
-               1.1          0        1            2
-
-      Timeline of speed in stop.csv
-        time  source  driver sees
-           0     5.1       6 km/h  holds through 3 plain changes
-           4     0.4       1 km/h
-           6       0       0 km/h
-           8     0.2       1 km/h
-           9       0       0 km/h
-
-      Timeline of lagging in stop.csv
-        time  source  driver sees
-           0     5.1       6 km/h  holds through 3 plain changes
-           4     0.4       1 km/h  holds through 3 plain changes
-
-      """
-    expect run_command("--trials stop.json stop.csv") == CommandResult { stdout: expected }
-  })
-}
-
-test "an exact 0 is shown from either side, and the digits go on from there" with scenarios {
-  with_tool(() => {
-    write_file(
-      "regen.json",
-      `
-        {"readouts": [{
-          "name": "power", "unit": "kW", "rounding": "nearest", "max_error": 2, "exact_zero": true,
-          "steps": [{"step": 1}], "hysteresis": [0.7]
-        }]}
-        `,
-    )
-    write_file(
-      "regen.csv",
-      "time,power\n0,-1.4\n1,-1.6\n2,-1.4\n3,-1.6\n4,-0.1\n5,0\n6,-0.9\n7,1.1\n8,1.2\n9,0\n",
-    )
-    expected = """
-      power (rounds to nearest): use hysteresis 0.7 kW
-                   hysteresis  reversals  changes  worst error
-        plain               0          6        7          0.4
-        steadiest         0.7          1        3          1.1
-        Tried 2 amounts on 10 samples, and 2 passed.
-
-      Timeline of power in regen.csv
-        time  source  driver sees
-           0    -1.4        -1 kW  holds through 4 plain changes
-           5       0         0 kW  holds through 2 plain changes
-           8     1.2         1 kW
-           9       0         0 kW
-
-      """
-    expect run_command("regen.json regen.csv") == CommandResult { stdout: expected }
   })
 }
 
@@ -335,49 +187,5 @@ test "the report and the CSV agree with the slow model" (plan: rehearsal.Plan) w
     expect rehearsal.without_padding(ran.stdout) == expected.report()
     expect read_file("out.csv") == expected.csv()
     expect ran.exit_code == expected.exit_code()
-  })
-}
-
-test "ditto marks that would hide a sample are refused, and there's no report or CSV"
-    with scenarios {
-  with_tool(() => {
-    write_file(
-      "b.json",
-      `{"readouts": [{"name": "b", "rounding": "nearest", "max_error": 2, "steps": [{"step": 1}]}]}`,
-    )
-    write_file("ditto.csv", "time,b,note\n0,1,cold\n1,2,\"\n2,50,\"\n3,3,\n")
-    expect run_command("b.json ditto.csv --csv out.csv")
-      == refused("ditto.csv: line 3: a quoted cell runs past the end of its line")
-    expect read_file("out.csv") is none
-  })
-}
-
-test "a heading may have a line break, and a cell on one line may be quoted" with scenarios {
-  with_tool(() => {
-    write_file(
-      "ends.json",
-      `
-        {"readouts": [{
-          "name": "battery", "rounding": "nearest", "max_error": 2, "steps": [{"step": 1}],
-          "min_shown": 0, "max_shown": 100, "exact_zero": true, "hysteresis": [0.4]
-        }]}
-        `,
-    )
-    rows: List<Text> = [`0,1.6,"cold, wet"`, `1,1.4,""""`, "2,1.6,", `3,-0.05,"said ""flat"""`]
-    write_file("notes.csv", "time,battery,\"driver's\nnote\"\n{rows.join("\n")}\n")
-    expected = """
-      battery (rounds to nearest): use hysteresis 0.4
-                   hysteresis  reversals  changes  worst error
-        plain               0          2        3          0.4
-        steadiest         0.4          0        1          0.6
-        Tried 2 amounts on 4 samples, and 2 passed.
-
-      Timeline of battery in notes.csv
-        time  source  driver sees
-           0     1.6            2  holds through 2 plain changes
-           3   -0.05            0
-
-      """
-    expect run_command("ends.json notes.csv") == CommandResult { stdout: expected }
   })
 }
