@@ -1,174 +1,9 @@
-// These tests run the real main on a simulated machine.
+// Runs the real main on a simulated machine, and compares it with the slow model.
+//
+// The worked examples are in command/, with a file for each subject. They share the helpers below.
 import server/scenarios { CommandResult, read_file, run_command, write_file }
 import ./command/readouts { Step, rules_text }
 import ./rehearsal { Rehearsal }
-
-pub const city_range = readouts.Readout {
-  ..readouts.range,
-  max_error: 1.5,
-  steps: [Step { step: 1 }, Step { from: 100, step: 5, max_error: 6 }],
-  hysteresis: [0.2, 0.5, 1, 2],
-}
-
-pub const city = "time,range\n0,100.3\n1,99.8\n2,100.1\n3,99.6\n4,100.4\n5,98.9\n6,100.2\n7,99.9\n"
-
-// Runs `scene` on a machine that has no files.
-pub fn with_tool(scene: fn()) { scenarios.run(main, autostart: false, scene) }
-
-// Runs `scene` on a machine that has city.csv, and its readout in rules.json.
-pub fn with_city(scene: fn()) {
-  city_rules = rules_text([city_range])
-  files: [(Str, [u8])] = [("rules.json", city_rules), ("city.csv", city)]
-  scenarios.run(main, autostart: false, files: files, scene)
-}
-
-pub fn refused(message: Str) -> CommandResult {
-  CommandResult { exit_code: 2, stderr: "steady-digits: {message}\n" }
-}
-
-pub const city_report = """
-  range (never overstates): use hysteresis 0.5 km
-               hysteresis  reversals  changes  worst error
-    plain               0          6        7          0.9
-    steadiest         0.5          1        3          1.4
-    Tried 5 amounts on 8 samples, and 4 passed.
-    The least that fails is 2: it shows 98 for 99.9 at city.csv:9 (error 1.9, limit 1.5).
-
-  Timeline of range in city.csv
-    time  source  driver sees
-       0   100.3       100 km
-       1    99.8        99 km  holds through 3 plain changes
-       5    98.9        98 km
-       6   100.2        99 km  holds through 1 plain change
-
-  """
-
-test "reports the steadiest amount that passes, and its timeline" with scenarios {
-  with_city(
-    () => expect run_command("rules.json city.csv") == CommandResult { stdout: city_report }
-  )
-}
-
-test "a drive with no flicker gets no hysteresis" with scenarios {
-  with_tool(() => {
-    write_file(
-      "up.json",
-      `
-        {"readouts": [{
-          "name": "range", "unit": "km", "rounding": "never_overstate", "max_error": 3,
-          "steps": [{"step": 1}]
-        }]}
-        `,
-    )
-    write_file("up.csv", "time,range\n0,1\n1,2\n2,3\n3,4\n4,5\n")
-    expected = """
-      range (never overstates): use hysteresis 0 km
-                   hysteresis  reversals  changes  worst error
-        plain               0          0        4            0
-        steadiest           0          0        4            0
-        Tried 121 amounts on 5 samples, and 121 passed.
-
-      Timeline of range in up.csv
-        time  source  driver sees
-           0       1         1 km
-           1       2         2 km
-           2       3         3 km
-           3       4         4 km
-           4       5         5 km
-
-      """
-    expect run_command("up.json up.csv") == CommandResult { stdout: expected }
-  })
-}
-
-test "a sample in a second trace rules an amount out" with scenarios {
-  with_city(() => {
-    write_file("hill.csv", "time,range\n0,50\n1,\n2,51.9\n")
-    expect run_command("rules.json city.csv hill.csv").stdout.contains(
-      "The least that fails is 1: it shows 50 for 51.9 at hill.csv:4 (error 1.9, limit 1.5)."
-    )
-  })
-}
-
-test "exits with 1 if a readout can't pass, and still tunes the others" with scenarios {
-  with_city(() => {
-    write_file(
-      "two.json",
-      `
-        {"readouts": [
-          {"name": "range", "rounding": "nearest", "max_error": 1, "steps": [{"step": 5}]},
-          {"name": "speed", "rounding": "nearest", "max_error": 0, "steps": [{"step": 1}]}
-        ]}
-        `,
-    )
-    write_file("fast.csv", "time,speed\n0,130\n")
-    expected = """
-      range (rounds to nearest): NO SETTING PASSES
-        Tried 101 amounts on 8 samples, and 0 passed.
-        fast.csv has no samples for this readout.
-        Even plain rounding shows 100 for 98.9 at city.csv:7 (error 1.1, limit 1).
-        Use finer steps there, or a looser limit.
-
-      speed (rounds to nearest): use hysteresis 0
-                   hysteresis  reversals  changes  worst error
-        plain               0          0        0            0
-        steadiest           0          0        0            0
-        Tried 1 amount on 1 sample, and 1 passed.
-        city.csv has no samples for this readout.
-
-      Timeline of speed in fast.csv
-        time  source  driver sees
-           0     130          130
-
-      """
-    expect run_command("two.json fast.csv city.csv")
-      == CommandResult { exit_code: 1, stdout: expected }
-    expect run_command("two.json city.csv")
-      == refused(`no trace has samples in a column named "speed"`)
-  })
-}
-
-test "a timeline follows a gappy source through zero and into a coarser step" with scenarios {
-  with_tool(() => {
-    write_file(
-      "air.json",
-      `
-        {"readouts": [{
-          "name": "air\u001b", "column": "t", "unit": "°C", "rounding": "never_overstate",
-          "max_error": 1, "steps": [{"step": 0.5}, {"from": 10, "step": 1}], "hysteresis": []
-        }]}
-        `,
-    )
-    write_file("air.csv", "time,t\n0.0,\n0.5,-10.2\n1.0,-0.1\n1.5,\n2.0,0\n2.5,9.99999999999999\n")
-    expected = """
-      Timeline of air\u{fffd} in air.csv
-        time       source  driver sees
-         0.5        -10.2       -11 °C
-         1.0         -0.1      -0.5 °C
-         2.0            0       0.0 °C
-         2.5  9.999999999       9.5 °C
-
-      """
-    expect run_command("air.json air.csv").stdout.cut_text("\n\n").1 == expected
-  })
-}
-
-test "--trials lists every amount" with scenarios {
-  with_city(() => {
-    trials = """
-      Trials of range
-        hysteresis  reversals  changes  worst error
-                 0          6        7          0.9
-               0.2          4        5          1.1
-               0.5          1        3          1.4  steadiest
-                 1          1        3          1.4
-                 2          -        -            -  rejected: shows 98 for 99.9 at city.csv:9 (error 1.9, limit 1.5)
-
-      """
-    expect run_command("--trials rules.json city.csv")
-      == CommandResult { stdout: city_report.replace("Timeline", "{trials}\nTimeline") }
-  })
-}
 
 test "the report and the CSV agree with the slow model" (plan: rehearsal.Plan) with scenarios {
   is_safe = each(false, true)
@@ -189,3 +24,44 @@ test "the report and the CSV agree with the slow model" (plan: rehearsal.Plan) w
     expect ran.exit_code == expected.exit_code()
   })
 }
+
+// Runs `scene` on a machine that has no files.
+pub fn with_tool(scene: fn()) { scenarios.run(main, autostart: false, scene) }
+
+pub fn refused(message: Str) -> CommandResult {
+  CommandResult { exit_code: 2, stderr: "steady-digits: {message}\n" }
+}
+
+// A readout and a short drive that flickers around 100 km, for tests that need an ordinary run.
+pub const city_range = readouts.Readout {
+  ..readouts.range,
+  max_error: 1.5,
+  steps: [Step { step: 1 }, Step { from: 100, step: 5, max_error: 6 }],
+  hysteresis: [0.2, 0.5, 1, 2],
+}
+
+pub const city = "time,range\n0,100.3\n1,99.8\n2,100.1\n3,99.6\n4,100.4\n5,98.9\n6,100.2\n7,99.9\n"
+
+// Runs `scene` on a machine that has city.csv, and its readout in rules.json.
+pub fn with_city(scene: fn()) {
+  city_rules = rules_text([city_range])
+  files: [(Str, [u8])] = [("rules.json", city_rules), ("city.csv", city)]
+  scenarios.run(main, autostart: false, files: files, scene)
+}
+
+pub const city_report = """
+  range (never overstates): use hysteresis 0.5 km
+               hysteresis  reversals  changes  worst error
+    plain               0          6        7          0.9
+    steadiest         0.5          1        3          1.4
+    Tried 5 amounts on 8 samples, and 4 passed.
+    The least that fails is 2: it shows 98 for 99.9 at city.csv:9 (error 1.9, limit 1.5).
+
+  Timeline of range in city.csv
+    time  source  driver sees
+       0   100.3       100 km
+       1    99.8        99 km  holds through 3 plain changes
+       5    98.9        98 km
+       6   100.2        99 km  holds through 1 plain change
+
+  """
