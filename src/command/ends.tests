@@ -233,6 +233,58 @@ test "only nearest goes straight to an end, and the usual rule takes it off agai
   })
 }
 
+test "with an amount wider than the gauge, the digits go from end to end" with scenarios {
+  with_tool(() => {
+    write_rules([Readout { ..battery, name: "fan", max_shown: 2, hysteresis: [3, 0.5, 3, 0] }])
+    write_file("fan.csv", "time,fan\n0,1\n1,2\n2,0.1\n3,1.9\n4,0\n5,1.9\n6,0.1\n")
+    expected = """
+      fan (rounds to nearest): use hysteresis 3
+                   hysteresis  reversals  changes  worst error
+        plain               0          5        6          0.1
+        steadiest           3          1        2          1.9
+        Tried 3 amounts on 7 samples, and 3 passed.
+
+      Trials of fan
+        hysteresis  reversals  changes  worst error
+                 0          5        6          0.1
+               0.5          2        4          0.9
+                 3          1        2          1.9  steadiest
+
+      Timeline of fan in fan.csv
+        time  source  driver sees
+           0       1            1
+           1       2            2  holds through 2 plain changes
+           4       0            0  holds through 2 plain changes
+
+      """
+    expect run_command("--trials rules.json fan.csv") == CommandResult { stdout: expected }
+  })
+}
+
+test "a source a hair past an end shows it, and one a hair short doesn't" with scenarios {
+  with_tool(() => {
+    write_rules([Readout { ..battery, hysteresis: [0.7] }])
+    write_file(
+      "near.csv",
+      "time,battery\n0,99.2\n1,99.99999999999999\n2,99.3\n3,100.00000000000001\n4,98.8\n",
+    )
+    expected = """
+      battery (rounds to nearest): use hysteresis 0.7
+                   hysteresis  reversals  changes  worst error
+        plain               0          3        4          0.3
+        steadiest         0.7          0        1          1.2
+        Tried 2 amounts on 5 samples, and 2 passed.
+
+      Timeline of battery in near.csv
+        time         source  driver sees
+           0           99.2           99  holds through 2 plain changes
+           3  100.000000001          100  holds through 1 plain change
+
+      """
+    expect run_command("rules.json near.csv") == CommandResult { stdout: expected }
+  })
+}
+
 test "a source past an end can still break the limit" with scenarios {
   with_tool(() => {
     write_rules([Readout { ..battery, unit: "%", min_shown: none, hysteresis: [0.5] }])
@@ -312,5 +364,39 @@ test "an end that can't be kept is refused, and there's no report or CSV" with s
     expect run_command("rules.json d.csv --csv out.csv")
       == refused(`rules.json: battery: a "min_shown" above 0 can't be kept with "exact_zero"`)
     expect read_file("out.csv") is none
+  })
+}
+
+test "a max_shown below 0 is refused with exact_zero" with scenarios {
+  with_tool(() => {
+    write_rules([
+      Readout {
+        name: "freezer",
+        rounding: :nearest,
+        max_error: 2,
+        max_shown: -5,
+        exact_zero: true,
+      },
+    ])
+    write_file("cold.csv", "time,freezer\n0,-18\n")
+    expect run_command("rules.json cold.csv")
+      == refused(`rules.json: freezer: a "max_shown" below 0 can't be kept with "exact_zero"`)
+  })
+}
+
+test "of two clashes with an end, the one with the direction is named" with scenarios {
+  with_tool(() => {
+    write_rules([
+      Readout {
+        ..battery,
+        rounding: :never_overstate,
+        exact_zero: true,
+        min_shown: 5,
+        max_shown: none,
+      },
+    ])
+    write_file("half.csv", "time,battery\n0,50\n")
+    expect run_command("rules.json half.csv")
+      == refused(`rules.json: battery: "min_shown" can't be kept with "never_overstate"`)
   })
 }

@@ -390,3 +390,151 @@ test "what's safe goes by the stopped digits" with scenarios {
     expect run_command("--safe rules.json top.csv") == CommandResult { stdout: expected }
   })
 }
+
+test "a span may go past an end by the limit, but not by a millionth more" with scenarios {
+  with_tool(() => {
+    cautious = Readout {
+      ..battery,
+      rounding: :never_overstate,
+      max_error: 3,
+      min_shown: none,
+      hysteresis: [0.5],
+    }
+
+    write_rules([
+      Readout { ..cautious, span: Span { min: 0, max: 103 } },
+      Readout {
+        ..cautious,
+        name: "wider",
+        column: "battery",
+        span: Span { min: 0, max: 103.000001 },
+      },
+    ])
+    write_file("top.csv", "time,battery\n0,99.8\n1,100.2\n2,99.9\n3,103\n")
+    expected = """
+      readout,trace,time,source,plain,shown
+      battery,top.csv,0,99.8,99,99
+      battery,top.csv,1,100.2,100,99
+      battery,top.csv,2,99.9,99,99
+      battery,top.csv,3,103,100,100
+      wider,top.csv,0,99.8,99,
+      wider,top.csv,1,100.2,100,
+      wider,top.csv,2,99.9,99,
+      wider,top.csv,3,103,100,
+      battery (never overstates): use hysteresis 0.5
+                        hysteresis  reversals  changes  worst error
+        plain                    0          2        3            3
+        steadiest              0.5          0        1            3
+        steadiest safe         0.5          0        1            3
+        Tried 2 amounts on 4 samples, and 2 passed.
+        Safe for sources from 0 to 103: up to 2.
+        from  step  limit  samples  safe up to
+           0     1      3        4           2
+
+      wider (never overstates): NO SETTING IS SAFE
+                   hysteresis  reversals  changes  worst error
+        plain               0          2        3            3
+        steadiest         0.5          0        1            3
+        Tried 2 amounts on 4 samples, and 2 passed.
+        Safe for sources from 0 to 103.000001: no amount.
+        from  step  limit  samples  safe up to
+           0     1      3        4        none
+
+      Timeline of battery in top.csv
+        time  source  driver sees
+           0    99.8           99  holds through 2 plain changes
+           3     103          100
+
+      """
+    expect run_command("--safe --csv /dev/stdout rules.json top.csv")
+      == CommandResult { exit_code: 1, stdout: expected }
+  })
+}
+
+test "any amount is safe for a step that's wholly below min_shown" with scenarios {
+  with_tool(() => {
+    write_rules([
+      Readout {
+        name: "oil",
+        rounding: :nearest,
+        max_error: 2,
+        steps: [Step { step: 1 }, Step { from: 10, step: 2 }],
+        hysteresis: [0.5, 1.5],
+        span: Span { min: 8, max: 20 },
+        min_shown: 10,
+      },
+    ])
+    write_file("oil.csv", "time,oil\n0,8\n1,11.2\n2,10.8\n3,11.6\n4,10.6\n5,9.9\n")
+    expected = """
+      oil (rounds to nearest): use hysteresis 0.5
+                        hysteresis  reversals  changes  worst error
+        plain                    0          3        4            2
+        steadiest              1.5          0        0            2
+        steadiest safe         0.5          1        2            2
+        Tried 3 amounts on 6 samples, and 3 passed.
+        Safe for sources from 8 to 20: up to 1.
+        from  step  limit  samples  safe up to
+           0     1      2        2         any
+          10     2      2        4           1
+
+      Timeline of oil in oil.csv
+        time  source  driver sees
+           0       8           10  holds through 2 plain changes
+           3    11.6           12  holds through 1 plain change
+           5     9.9           10
+
+      """
+    expect run_command("--safe rules.json oil.csv") == CommandResult { stdout: expected }
+  })
+}
+
+test "--safe advises one readout though another can't pass, and adds nothing to []" with scenarios {
+  with_tool(() => {
+    write_rules([
+      Readout {
+        ..battery,
+        unit: "%",
+        min_shown: none,
+        hysteresis: [0.5],
+        span: Span { min: 0, max: 105 },
+      },
+      Readout { ..speed, hysteresis: [], span: Span { min: 0, max: 300 } },
+    ])
+    write_file("both.csv", "time,battery,speed\n0,99,\n0,,30.2\n1,103,29.9\n")
+    write_file("speed.csv", "time,speed\n0,50.1\n1,49.9\n2,50.1\n")
+    expected = """
+      battery (rounds to nearest): NO SETTING PASSES
+        Tried 2 amounts on 2 samples, and 0 passed.
+        speed.csv has no samples for this readout.
+        Even plain rounding shows 100 for 103 at both.csv:4 (error 3, limit 2).
+        Use a higher max_shown, or a looser limit.
+        Safe for sources from 0 to 105: no amount.
+        from  step  limit  samples  safe up to
+           0     1      2        2        none
+
+      speed (never understates): use hysteresis 0
+                        hysteresis  reversals  changes  worst error
+        plain                    0          1        3          0.9
+        steadiest                0          1        3          0.9
+        steadiest safe           0          1        3          0.9
+        Tried 1 amount on 5 samples, and 1 passed.
+        Safe for sources from 0 to 300: up to 1.
+        from  step  limit  samples  safe up to
+           0     1      2        5           1
+
+      Timeline of speed in both.csv
+        time  source  driver sees
+           0    30.2           31
+           1    29.9           30
+
+      Timeline of speed in speed.csv
+        time  source  driver sees
+           0    50.1           51
+           1    49.9           50
+           2    50.1           51
+
+      """
+    expect run_command("--safe rules.json both.csv speed.csv")
+      == CommandResult { exit_code: 1, stdout: expected }
+  })
+}
