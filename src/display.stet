@@ -4,64 +4,14 @@
 part proofs/display
 
 import ./amount { Distance, Source }
-import ./grid { Gap, Grid, Shown, Target }
+import ./ends { Ends }
+import ./grid { Gap, Grid, Rounding, Shown, Target }
 
-pub table Rounding | description: Str {
-  never_overstate  | "never overstates"
-  nearest          | "rounds to nearest"
-  never_understate | "never understates"
-}
-
-pub data Display {
-  grid: Grid,
-  rounding: Rounding,
-  exact_zero: Bool = false,
-  min_shown: Source? = none,
-  max_shown: Source? = none,
-}
-  where is_end_of(grid, min_shown)
-    and is_end_of(grid, max_shown)
-    and are_in_order(min_shown, max_shown)
-    and find_clash(rounding, exact_zero, min_shown, max_shown) is none
-
-fn is_end_of(grid: Grid, end: Source?) -> Bool {
-  if end is some(value) { grid.can_show(value) } else { true }
-}
-
-pub fn are_in_order(min_shown: Source?, max_shown: Source?) -> Bool {
-  if min_shown is some(least) and max_shown is some(most) { least < most } else { true }
-}
-
-// The direction and `exact_zero` outrank an end, so some source would take the digits past it.
-pub table Clash   | message: Str {
-  min_overstates  | `"min_shown" can't be kept with "never_overstate"`
-  max_understates | `"max_shown" can't be kept with "never_understate"`
-  min_above_zero  | `a "min_shown" above 0 can't be kept with "exact_zero"`
-  max_below_zero  | `a "max_shown" below 0 can't be kept with "exact_zero"`
-}
-
-pub fn find_clash(
-  rounding: Rounding,
-  exact_zero: Bool,
-  min_shown: Source?,
-  max_shown: Source?,
-) -> Clash? {
-  if min_shown is not none and rounding is :never_overstate { return :min_overstates }
-  if max_shown is not none and rounding is :never_understate { return :max_understates }
-  if exact_zero and min_shown is some(least) and least > 0 { return :min_above_zero }
-  if exact_zero and max_shown is some(most) and most < 0 { return :max_below_zero }
-  none
-}
+pub data Display { grid: Grid, rounding: Rounding, exact_zero: Bool = false, ends: Ends = Ends {} }
+  where ends.are_on(grid) and ends.find_clash(rounding, exact_zero) is none
 
 // Whether 0 has to be shown for this source, whatever the hysteresis.
 pub spec fn Display.must_show_zero(self, source: Int) -> Bool { @exact_zero and source == 0 }
-
-// Whether `shown` is the end that the source is at or past, if it's at one and rounds to nearest.
-pub spec fn Display.shows_a_reached_end(self, shown: Int, source: Int) -> Bool {
-  @rounding is not :nearest
-    or ((if @min_shown is some(least) and source <= least { shown == least })
-      and (if @max_shown is some(most) and source >= most { shown == most }))
-}
 
 // Whether `shown` is on the grid, and on the permitted side of the source.
 pub spec fn Display.may_round_to(self, shown: Int, source: Int) -> Bool {
@@ -70,13 +20,9 @@ pub spec fn Display.may_round_to(self, shown: Int, source: Int) -> Bool {
     and (@rounding is not :never_understate or shown >= source)
 }
 
-pub spec fn Display.is_past_an_end(self, shown: Int) -> Bool {
-  (@min_shown is some(least) and shown < least) or (@max_shown is some(most) and shown > most)
-}
-
 // Whether `shown` keeps to the grid, the direction and the ends.
 pub spec fn Display.may_show(self, shown: Int, source: Int) -> Bool {
-  @may_round_to(shown, source) and not @is_past_an_end(shown)
+  @may_round_to(shown, source) and not @ends.exclude(shown)
 }
 
 // Whether nothing that may be shown is closer to the source than `shown`.
@@ -102,36 +48,13 @@ pub fn Display.round(self, target: Target) -> Shown {
   }
 }
 
-pub fn Display.stop(self, shown: Shown) -> Shown {
-  claim not @is_past_an_end(result)
-  claim if @is_past_an_end(shown) {
-    if result > shown { @min_shown == result } else { @max_shown == result }
-  } else {
-    result == shown
-  }
-
-  if @min_shown is some(least) and shown < least { return least }
-  if @max_shown is some(most) and shown > most { return most }
-  shown
-}
-
-// Returns the end that the digits go straight to for this source, whatever the hysteresis.
-//
-// The other roundings have none, since the least noise would take their digits off the end again.
-pub fn Display.reached_end(self, source: Source) -> Source? {
-  if @rounding is not :nearest { return none }
-  if @min_shown is some(least) and source <= least { return least }
-  if @max_shown is some(most) and source >= most { return most }
-  none
-}
-
 // Returns what a drive that starts at `source` shows first.
 pub fn Display.first(self, source: Source) -> Shown {
   claim @may_show(result, source) and @is_closest(result, source)
-  claim result == @stop(@round(source))
+  claim result == @ends.stop(@round(source))
   claim if @must_show_zero(source) { result == 0 }
 
-  @stop(@round(source))
+  @ends.stop(@round(source))
 }
 
 // Returns the least target that rounds to the top of a gap.
@@ -156,19 +79,18 @@ pub fn Display.mirrored(self) -> Display {
     :never_understate => :never_overstate
   }
 
-  Display {
-    ..self,
-    rounding,
-    min_shown: @max_shown.map(most => Source(-most)),
-    max_shown: @min_shown.map(least => Source(-least)),
-  }
+  Display { ..self, rounding, ends: @ends.mirrored() }
 }
 
 // Returns what follows `shown` when the source moves to `source`.
 //
-// The digits move only as far as the source has cleared by the hysteresis. If they jumped to the
-// plainly rounded value, they could land just past a threshold, and the least noise would bring
-// them back. No hysteresis holds the digits on the side of the source where they may not be.
+// Two kinds of source set the digits whatever the hysteresis: an exact zero, and one that pins them
+// to an end.
+//
+// For any other, the digits move only as far as the source has cleared by the hysteresis, and stop
+// at the ends. If they jumped to the plainly rounded value, they could land just past a threshold,
+// and the least noise would bring them back. They never lag on the side of the source where they
+// may not be.
 pub fn Display.next(self, shown: Shown, source: Source, hysteresis: Distance) -> Shown {
   claim if @grid.has(shown) { @may_show(result, source) }
   claim if @grid.has(shown) and hysteresis == 0 { @is_closest(result, source) }
@@ -180,18 +102,18 @@ pub fn Display.next(self, shown: Shown, source: Source, hysteresis: Distance) ->
   claim if @must_show_zero(source) {
     result == 0
   } else if @grid.has(shown) {
-    @stop(@round(source - hysteresis)) <= result <= @stop(@round(source + hysteresis))
+    @ends.stop(@round(source - hysteresis)) <= result <= @ends.stop(@round(source + hysteresis))
   }
 
   if @exact_zero and source == 0 { return 0 }
-  if @reached_end(source) is some(end) { return end }
+  if @ends.pinned_end(@rounding, source) is some(end) { return end }
 
   if source > shown {
     delay = if @rounding is :never_understate { 0 } else { hysteresis }
-    @stop(max(shown, @round(source - delay)))
+    @ends.stop(max(shown, @round(source - delay)))
   } else {
     delay = if @rounding is :never_overstate { 0 } else { hysteresis }
-    @stop(min(shown, @round(source + delay)))
+    @ends.stop(min(shown, @round(source + delay)))
   }
 }
 
@@ -211,7 +133,7 @@ pub fn Display.replay(self, sources: [Source], hysteresis: Distance) -> List<Sho
     if @must_show_zero(sources[i]) { result[i] == 0 }
   }
 
-  claim every i in 0..sources.size { @shows_a_reached_end(result[i], sources[i]) }
+  claim every i in 0..sources.size { @ends.shows_pinned_end(@rounding, result[i], sources[i]) }
 
   claim if sources.size > 0 { result[0] == @first(sources[0]) }
   claim every i in 1..sources.size { result[i] == @next(result[i - 1], sources[i], hysteresis) }

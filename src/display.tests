@@ -27,16 +27,20 @@ test "only an exact 0 overrides the hysteresis" {
 }
 
 fn from_20_to_100() -> Display {
-  Display { ..in_tens(:nearest), min_shown: 20, max_shown: 100 }
+  Display { ..in_tens(:nearest), ends: Ends { min_shown: 20, max_shown: 100 } }
 }
 
 test "the digits stop at the ends, from the first sample on" {
   expect from_20_to_100().replay([117, 104, 106, 3, 16, 14], each(0, 3))
     == [100, 100, 100, 20, 20, 20]
-  expect Display { ..in_tens(:never_overstate), max_shown: 100 }.replay([117, 99, 112], 3)
-    == [100, 90, 100]
-  expect Display { ..in_tens(:never_understate), min_shown: 20 }.replay([3, 21, 8], 3)
-    == [20, 30, 20]
+  expect Display { ..in_tens(:never_overstate), ends: Ends { max_shown: 100 } }.replay(
+    [117, 99, 112],
+    3,
+  ) == [100, 90, 100]
+  expect Display { ..in_tens(:never_understate), ends: Ends { min_shown: 20 } }.replay(
+    [3, 21, 8],
+    3,
+  ) == [20, 30, 20]
 }
 
 test "with nearest, the digits go straight to an end, and leave it by the usual rule" {
@@ -46,7 +50,7 @@ test "with nearest, the digits go straight to an end, and leave it by the usual 
 }
 
 test "with the other roundings, a source that's past an end counts in full against the hysteresis" {
-  display = Display { ..in_tens(:never_overstate), max_shown: 100 }
+  display = Display { ..in_tens(:never_overstate), ends: Ends { max_shown: 100 } }
   expect display.replay([90, 100, 107, 108], 8) == [90, 90, 90, 100]
   expect display.mirrored().replay([-90, -100, -107, -108], 8) == [-90, -90, -90, -100]
 }
@@ -85,8 +89,8 @@ test "the digits turn back only if the source has come back by more than the hys
   for i in 1..shown.size {
     move = (shown[i] - shown[i - 1]).sign()
     if move == 0 { continue }
-    is_end_to_end = display.min_shown == min(shown[i - 1], shown[i])
-      and display.max_shown == max(shown[i - 1], shown[i])
+    is_end_to_end = display.ends.min_shown == min(shown[i - 1], shown[i])
+      and display.ends.max_shown == max(shown[i - 1], shown[i])
     gives_way = (exact_zero and (sources[i] == 0 or source_at_change == 0))
       or (is_end_to_end and hysteresis >= (shown[i] - shown[i - 1]).abs())
     if move == -direction and not gives_way {

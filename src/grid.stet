@@ -11,6 +11,12 @@ type TargetSize = Int where 0 <= it <= 2 * largest
 // A target, moved by a step.
 pub type Shown = Int where -3 * largest <= it <= 3 * largest
 
+pub table Rounding | description: Str {
+  never_overstate  | "never overstates"
+  nearest          | "rounds to nearest"
+  never_understate | "never understates"
+}
+
 // The rules for sizes from `from` up to the next band's `from`.
 pub data Band { from: Distance, step: Step, max_error: Distance } where from % step == 0
 

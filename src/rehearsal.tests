@@ -3,8 +3,9 @@
 // The model counts in quarters of a unit. So steps have from no places to two, and floats can write
 // every number exactly, without the program's own formatting.
 import ./amount { Distance, Source }
-import ./display { Display, Rounding }
-import ./grid { Band, Grid }
+import ./display { Display }
+import ./ends { Ends }
+import ./grid { Band, Grid, Rounding }
 import ./small { GridPlan, Value }
 import ./tuning { Breach, Choice, Score, Trial }
 
@@ -129,8 +130,10 @@ fn model_safety(display: Display, span: (Int, Int)) -> List<StepSafety> {
   fine = Display {
     ..display,
     grid: Grid { bands },
-    min_shown: display.min_shown.map(end => Source(end * per_quarter)),
-    max_shown: display.max_shown.map(end => Source(end * per_quarter)),
+    ends: Ends {
+      min_shown: display.ends.min_shown.map(end => Source(end * per_quarter)),
+      max_shown: display.ends.max_shown.map(end => Source(end * per_quarter)),
+    },
   }
 
   values = small.values_of(display.grid).map(value => value * per_quarter)
@@ -188,8 +191,8 @@ fn ModelReadout.rules(self) -> Text {
   })
 
   var ends = ""
-  if @display.min_shown is some(end) { ends += " \"min_shown\": {number(end)}," }
-  if @display.max_shown is some(end) { ends += " \"max_shown\": {number(end)}," }
+  if @display.ends.min_shown is some(end) { ends += " \"min_shown\": {number(end)}," }
+  if @display.ends.max_shown is some(end) { ends += " \"max_shown\": {number(end)}," }
 
   "\{\"name\": \"{@name}\", \"unit\": \"{@unit}\", \"rounding\": \"{@display.rounding.name}\","
     + " \"exact_zero\": {@display.exact_zero}, \"steps\": [{steps.join(", ")}],"

@@ -1,8 +1,9 @@
 // Reads the rules file, and refuses rules that don't make a grid.
 import json { Json }
 import ./amount { Distance, Source, millionth }
-import ./display { Display, Rounding, are_in_order, find_clash }
-import ./grid { Band, Grid }
+import ./display { Display }
+import ./ends { Ends, are_in_order }
+import ./grid { Band, Grid, Rounding }
 import ./safety { Safety, Span, up_to }
 import ./sweep
 import ./trace { time_column }
@@ -134,19 +135,25 @@ fn read_end(field: Str, written: End??, grid: Grid) -> Source? {
   end
 }
 
-fn read_display(entry: ReadoutEntry) -> Display {
-  grid = read_grid(entry)
+fn read_ends(entry: ReadoutEntry, grid: Grid) -> Ends {
   min_shown = read_end("min_shown", entry.min_shown, grid)
   max_shown = read_end("max_shown", entry.max_shown, grid)
   if not are_in_order(min_shown, max_shown) {
     fail Invalid { message: `"min_shown" must be less than "max_shown"` }
   }
 
-  if find_clash(entry.rounding, entry.exact_zero, min_shown, max_shown) is some(clash) {
+  ends = Ends { min_shown, max_shown }
+  if ends.find_clash(entry.rounding, entry.exact_zero) is some(clash) {
     fail Invalid { message: clash.message }
   }
 
-  Display { grid, rounding: entry.rounding, exact_zero: entry.exact_zero, min_shown, max_shown }
+  ends
+}
+
+fn read_display(entry: ReadoutEntry) -> Display {
+  grid = read_grid(entry)
+  ends = read_ends(entry, grid)
+  Display { grid, rounding: entry.rounding, exact_zero: entry.exact_zero, ends }
 }
 
 fn read_readout(entry: ReadoutEntry, must_be_safe: Bool) -> Readout {
@@ -155,8 +162,8 @@ fn read_readout(entry: ReadoutEntry, must_be_safe: Bool) -> Readout {
       and result.column == (entry.column else entry.name)
       and result.display.rounding == entry.rounding
       and result.display.exact_zero == entry.exact_zero
-      and is_end_as_written(result.display.min_shown, entry.min_shown)
-      and is_end_as_written(result.display.max_shown, entry.max_shown)
+      and is_end_as_written(result.display.ends.min_shown, entry.min_shown)
+      and is_end_as_written(result.display.ends.max_shown, entry.max_shown)
   }
 
   claim if succeeds {

@@ -97,7 +97,8 @@ spec fn lowest(display: Display, span: Span, hysteresis: Distance, source: Sourc
   opaque
 
   delay = if display.rounding is :never_understate { 0 } else { hysteresis }
-  display.reached_end(source) else display.stop(display.round(max(span.min, source - delay)))
+  display.ends.pinned_end(display.rounding, source)
+    else display.ends.stop(display.round(max(span.min, source - delay)))
 }
 
 spec fn is_too_low(
@@ -138,7 +139,7 @@ fn margin_below(
 
   // Each source has a highest value that's too low for it. These are the first and the last of
   // those that the digits can get down to.
-  first = max(low - limit - 1, display.stop(display.round(span.min)))
+  first = max(low - limit - 1, display.ends.stop(display.round(span.min)))
   var last = high - limit - 1
   prove every hysteresis: Distance {
     every source: Source {
@@ -152,10 +153,10 @@ fn margin_below(
   if display.rounding is :never_understate or low > high or first > last { return largest }
 
   // No amount lets the digits rise past the top of the gauge.
-  if display.max_shown is some(top) and top <= last { return -1 }
+  if display.ends.max_shown is some(top) and top <= last { return -1 }
 
   // Nor does any hold them down once the source has reached it.
-  if display.reached_end(high) is some(end) {
+  if display.ends.pinned_end(display.rounding, high) is some(end) {
     last = min(last, end - 1 - limit - 1)
     if first > last { return largest }
   }

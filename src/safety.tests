@@ -1,6 +1,6 @@
 import ./amount { one }
-import ./display { Rounding }
-import ./grid { Band, Grid }
+import ./ends { Ends }
+import ./grid { Band, Grid, Rounding }
 import ./small
 
 fn in_steps_of(step: Distance, rounding: Rounding, max_error: Distance) -> Display {
@@ -30,7 +30,11 @@ test "an amount that breaks the limit only by a tie isn't safe" {
 }
 
 test "a span may go past an end by as much as the limit, and no more" {
-  gauge = Display { ..in_steps_of(one, :nearest, 2 * one), min_shown: 0, max_shown: 100 * one }
+  gauge = Display {
+    ..in_steps_of(one, :nearest, 2 * one),
+    ends: Ends { min_shown: 0, max_shown: 100 * one },
+  }
+
   expect rows(Safety(gauge, Span { min: -2 * one, max: 102 * one })) == [:amount(1_500_000_000)]
   expect rows(Safety(gauge, Span { min: -2 * one - 1, max: 102 * one })) == [:no_amount]
   expect rows(Safety(gauge, Span { min: -2 * one, max: 102 * one + 1 })) == [:no_amount]
@@ -46,20 +50,19 @@ test "a coarser step that's past an end doesn't limit what's safe" {
 
   // With more than 2.5 the digits stay at 105 for a source just under 100.
   expect rows(Safety(endless, span)) == [:amount(2_500_000_000), :any_amount]
-  expect rows(Safety(Display { ..endless, max_shown: 100 * one }, span))
+  expect rows(Safety(Display { ..endless, ends: Ends { max_shown: 100 * one } }, span))
     == [:any_amount, :any_amount]
 }
 
 test "a source at an end doesn't limit what's safe, but one just short of it does" {
   // Only 98 can be too low, and only for a source that's over 99.5.
-  gauge = Display { ..in_steps_of(one, :nearest, 3 * one / 2), max_shown: 100 * one }
+  gauge = Display { ..in_steps_of(one, :nearest, 3 * one / 2), ends: Ends { max_shown: 100 * one } }
   expect rows(Safety(gauge, Span { min: 98 * one, max: 101 * one })) == [:amount(one)]
 
   // With a limit of 2, only a source that's over 100 could be too far from it.
   loose = Display {
     ..in_steps_of(one, :nearest, 2 * one),
-    min_shown: 98 * one,
-    max_shown: 100 * one,
+    ends: Ends { min_shown: 98 * one, max_shown: 100 * one },
   }
 
   expect rows(Safety(loose, Span { min: 96 * one, max: 102 * one })) == [:any_amount]

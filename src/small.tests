@@ -1,7 +1,8 @@
 // Small grids for generated tests, on which a search of every value is quick, and a slow model.
 import ./amount { Distance, Source }
-import ./display { Display, Rounding }
-import ./grid { Band, Grid }
+import ./display { Display }
+import ./ends { Ends }
+import ./grid { Band, Grid, Rounding }
 import ./tuning { Breach, Choice, Outcome, Score, Trial }
 
 pub type Value = Int where -40 <= it <= 40
@@ -45,8 +46,10 @@ pub fn EndsPlan.fit(self, display: Display) -> Display {
 
   Display {
     ..display,
-    min_shown: low.map(end => Source(values[values.partition_point(value => value <= end) - 1])),
-    max_shown: high.map(end => Source(values[values.partition_point(value => value < end)])),
+    ends: Ends {
+      min_shown: low.map(end => Source(values[values.partition_point(value => value <= end) - 1])),
+      max_shown: high.map(end => Source(values[values.partition_point(value => value < end)])),
+    },
   }
 }
 
@@ -77,8 +80,8 @@ pub fn model_replay(display: Display, sources: [Value], hysteresis: Int) -> List
 // Returns what's shown where the digits would be `value`. Unlike the program, the model goes on
 // from `value`, and not from what's shown.
 pub fn model_stop(display: Display, value: Int) -> Int {
-  if display.max_shown is some(end) and value > end { return end }
-  if display.min_shown is some(end) and value < end { return end }
+  if display.ends.max_shown is some(end) and value > end { return end }
+  if display.ends.min_shown is some(end) and value < end { return end }
   value
 }
 
@@ -88,7 +91,7 @@ fn model_move(display: Display, values: [Int], start: Int, source: Int, extra: I
 
   if display.rounding is :nearest {
     end = model_stop(display, source)
-    if display.min_shown == end or display.max_shown == end {
+    if display.ends.min_shown == end or display.ends.max_shown == end {
       return values.find(end) else panic("an end is on the grid")
     }
   }

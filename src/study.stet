@@ -169,7 +169,7 @@ pub fn Study.timeline(self, drive: Size) -> List<Shown>? {
     every i, source in @drives[drive] {
       @readout.display.may_show(timeline[i], source)
         and @readout.display.is_within_limit(timeline[i], source)
-        and @readout.display.shows_a_reached_end(timeline[i], source)
+        and @readout.display.ends.shows_pinned_end(@readout.display.rounding, timeline[i], source)
         and if @readout.display.must_show_zero(source) { timeline[i] == 0 }
     }
   }

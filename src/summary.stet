@@ -55,8 +55,8 @@ fn breach_text(breach: Breach, study: Study, traces: [Trace]) -> Text {
 fn remedy(breach: Breach, study: Study) -> Str {
   display = study.readout.display
   source = study.drives[breach.drive][breach.sample]
-  if display.max_shown is some(most) and source > most { return "a higher max_shown" }
-  if display.min_shown is some(least) and source < least { return "a lower min_shown" }
+  if display.ends.max_shown is some(most) and source > most { return "a higher max_shown" }
+  if display.ends.min_shown is some(least) and source < least { return "a lower min_shown" }
   "finer steps there"
 }
 

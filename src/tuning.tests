@@ -1,5 +1,4 @@
-import ./display { Rounding }
-import ./grid { Band, Grid }
+import ./grid { Band, Grid, Rounding }
 import ./small
 
 fn in_tens(rounding: Rounding, max_error: Distance) -> Display {

@@ -1,7 +1,7 @@
 // Readouts as a user writes them. A test starts from one, and changes just what it's about.
 import json { Json }
 import server/scenarios { write_file }
-import ../display { Rounding }
+import ../grid { Rounding }
 
 pub type Number = Decimal(6)
 

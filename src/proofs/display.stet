@@ -8,8 +8,8 @@ pub proof fn rounding_keeps_order(display: Display, low: Target, high: Target) {
 // Whether the digits go straight from one end to the other, with an amount as wide as the gauge.
 spec fn Display.crosses_gauge(self, before: Int, after: Int, hysteresis: Int) -> Bool {
   @rounding is :nearest
-    and @min_shown == min(before, after)
-    and @max_shown == max(before, after)
+    and @ends.min_shown == min(before, after)
+    and @ends.max_shown == max(before, after)
     and hysteresis >= (after - before).abs()
 }
 
@@ -45,13 +45,13 @@ pub proof fn noise_cannot_undo_a_change(
 
   // An end rounds to itself, so the digits only leave one, or stop short of it, for a target
   // inside.
-  if display.min_shown is some(least) {
+  if display.ends.min_shown is some(least) {
     prove display.round(least) == least
     rounding_keeps_order(display, first - rise_delay, least)
     rounding_keeps_order(display, second - rise_delay, least)
   }
 
-  if display.max_shown is some(most) {
+  if display.ends.max_shown is some(most) {
     prove display.round(most) == most
     rounding_keeps_order(display, most, first + fall_delay)
     rounding_keeps_order(display, most, second + fall_delay)
@@ -92,19 +92,10 @@ pub proof fn noise_cannot_turn_a_replay_back(
   }
 }
 
-// Whether the source is between the ends, or the rounding is one that doesn't go straight to them.
-spec fn Display.goes_by_hysteresis(self, source: Int) -> Bool {
-  @rounding is not :nearest
-    or ((if @min_shown is some(least) { source > least })
-      and (if @max_shown is some(most) { source < most }))
-}
+spec fn Display.without_ends(self) -> Display { Display { ..self, ends: Ends {} } }
 
-spec fn Display.without_ends(self) -> Display {
-  Display { ..self, min_shown: none, max_shown: none }
-}
-
-// Between the ends, the digits go on by the usual rule. It makes no difference whether that's from
-// where they stopped, or from where they would have been.
+// Unless they're pinned, the digits go on by the usual rule. It makes no difference whether that's
+// from where they stopped, or from where they would have been.
 pub proof fn stopping_early_changes_nothing(
   display: Display,
   shown: Shown,
@@ -113,11 +104,12 @@ pub proof fn stopping_early_changes_nothing(
   hysteresis: Distance,
 ) {
   require display.grid.has(shown) and display.grid.has(usual)
-  require display.stop(shown) == display.stop(usual) and not display.must_show_zero(source)
-  require display.goes_by_hysteresis(source)
+  require display.ends.stop(shown) == display.ends.stop(usual)
+    and not display.must_show_zero(source)
+  require display.ends.is_unpinned(display.rounding, source)
 
   claim display.next(shown, source, hysteresis)
-    == display.stop(display.without_ends().next(usual, source, hysteresis))
+    == display.ends.stop(display.without_ends().next(usual, source, hysteresis))
 }
 
 // Digits that would be past an end show that end, and all others are as they'd be with no ends.
@@ -128,16 +120,17 @@ pub proof fn ends_only_stop_the_digits(
   hysteresis: Distance,
   at: Size,
 ) {
-  require at < sources.size and every i in 0..=at { display.goes_by_hysteresis(sources[i]) }
+  require at < sources.size
+    and every i in 0..=at { display.ends.is_unpinned(display.rounding, sources[i]) }
   decreases at
 
   spec timeline = display.replay(sources, hysteresis)
   spec usual = display.without_ends().replay(sources, hysteresis)
-  claim if display.is_past_an_end(usual[at]) {
-    if display.max_shown is some(most) and usual[at] > most {
+  claim if display.ends.exclude(usual[at]) {
+    if display.ends.max_shown is some(most) and usual[at] > most {
       timeline[at] == most
     } else {
-      display.min_shown == timeline[at]
+      display.ends.min_shown == timeline[at]
     }
   } else {
     timeline[at] == usual[at]

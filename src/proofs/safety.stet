@@ -15,10 +15,11 @@ spec fn is_held_down(
 ) -> Bool {
   value = source - limit - 1
   display.rounding is not :never_understate
-    and value >= display.stop(display.round(span.min))
+    and value >= display.ends.stop(display.round(span.min))
     and value >= -2 * largest
-    and ((hysteresis > margin_at(display, value, limit) and display.reached_end(source) is none)
-      or (display.max_shown is some(top) and top <= value))
+    and ((hysteresis > margin_at(display, value, limit)
+        and display.ends.pinned_end(display.rounding, source) is none)
+      or (display.ends.max_shown is some(top) and top <= value))
 }
 
 proof fn too_low_means_held_down(
@@ -53,15 +54,16 @@ proof fn rounding_mirrors(display: Display, target: Target) {
 // The most that the digits can show for a source, apart from an exact zero.
 spec fn highest(display: Display, span: Span, hysteresis: Distance, source: Source) -> Shown {
   delay = if display.rounding is :never_overstate { 0 } else { hysteresis }
-  display.reached_end(source) else display.stop(display.round(min(span.max, source + delay)))
+  display.ends.pinned_end(display.rounding, source)
+    else display.ends.stop(display.round(min(span.max, source + delay)))
 }
 
 // Whether a drive in the span could have put the digits there.
 spec fn is_reachable(display: Display, span: Span, shown: Shown) -> Bool {
   display.grid.has(shown)
-    and display.stop(display.round(span.min))
-      <= display.stop(shown)
-      <= display.stop(display.round(span.max))
+    and display.ends.stop(display.round(span.min))
+      <= display.ends.stop(shown)
+      <= display.ends.stop(display.round(span.max))
 }
 
 proof fn a_move_is_bounded(
@@ -77,7 +79,7 @@ proof fn a_move_is_bounded(
   spec low = lowest(display, span, hysteresis, source)
   spec high = highest(display, span, hysteresis, source)
   claim is_reachable(display, span, after)
-  claim low <= display.stop(display.round(source)) <= high
+  claim low <= display.ends.stop(display.round(source)) <= high
   claim if display.must_show_zero(source) {
     after == 0
   } else {
@@ -96,8 +98,8 @@ proof fn a_move_is_bounded(
   rounding_keeps_order(display, span.min, rise)
   rounding_keeps_order(display, fall, span.max)
   rounding_keeps_order(display, span.max, fall)
-  prove if display.reached_end(source) is none {
-    low == display.stop(max(display.round(span.min), display.round(rise)))
+  prove if display.ends.pinned_end(display.rounding, source) is none {
+    low == display.ends.stop(max(display.round(span.min), display.round(rise)))
   }
 
   prove if source > shown { display.round(source) >= shown } else { display.round(source) <= shown }
