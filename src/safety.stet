@@ -21,8 +21,12 @@ pub fn Span.text(self) -> Text { "{amount.text(@min)} to {amount.text(@max)}" }
 
 fn Span.mirrored(self) -> Span { Span { min: -@max, max: -@min } }
 
-// The largest safe amount, to the billionth. It's -1 if 0 isn't safe, and stops at a billion.
-pub type Margin = Int where -1 <= it <= largest
+// The largest safe amount, to the billionth. An amount is safe exactly if it's no more than this,
+// so the margin of several sources is the least of theirs.
+pub type Margin = Int where nothing_is_safe <= it <= anything_is_safe
+
+const nothing_is_safe = -1        // This is less than every amount.
+const anything_is_safe = largest  // No amount is more than this.
 
 pub type UpTo = no_amount | amount(Distance) | any_amount
 
@@ -34,8 +38,8 @@ pub fn up_to(margin: Margin) -> UpTo {
     :any_amount => margin == largest
   }
 
-  if margin < 0 { return :no_amount }
-  if margin == largest { :any_amount } else { :amount(margin - margin % millionth) }
+  if margin == nothing_is_safe { return :no_amount }
+  if margin == anything_is_safe { :any_amount } else { :amount(margin - margin % millionth) }
 }
 
 // The margin that's left by just the sources in one of the grid's bands.
@@ -123,6 +127,15 @@ fn margin_at(display: Display, value: Target, limit: Distance) -> Int {
   value + limit + 1 - display.threshold(display.grid.gap_at(value))
 }
 
+// An error of exactly the limit is allowed, so this is a billionth further from the source.
+fn highest_too_low(source: Int, limit: Distance) -> Int { source - limit - 1 }
+
+// Returns the highest source, up to `high`, that doesn't pin the digits to the top of the gauge.
+fn highest_not_pinned_to_top(display: Display, high: Source) -> Int {
+  top = display.ends.max_shown else return high
+  if display.ends.pinned_end(display.rounding, high) == top { top - 1 } else { high }
+}
+
 // Returns the margin before the digits are too low for a source from `low` to `high`.
 fn margin_below(
   display: Display,
@@ -137,10 +150,6 @@ fn margin_below(
     }
   }
 
-  // Each source has a highest value that's too low for it. These are the first and the last of
-  // those that the digits can get down to.
-  first = max(low - limit - 1, display.ends.stop(display.round(span.min)))
-  var last = high - limit - 1
   prove every hysteresis: Distance {
     every source: Source {
       (source - lowest(display, span, hysteresis, source) > limit)
@@ -150,16 +159,17 @@ fn margin_below(
     too_low_means_held_down(display, span, hysteresis, source, limit)
   }
 
-  if display.rounding is :never_understate or low > high or first > last { return largest }
+  if display.rounding is :never_understate or low > high { return anything_is_safe }
 
   // No amount lets the digits rise past the top of the gauge.
-  if display.ends.max_shown is some(top) and top <= last { return -1 }
+  if display.ends.max_shown is some(top) and high - top > limit { return nothing_is_safe }
 
-  // Nor does any hold them down once the source has reached it.
-  if display.ends.pinned_end(display.rounding, high) is some(end) {
-    last = min(last, end - 1 - limit - 1)
-    if first > last { return largest }
-  }
+  // Each source has a highest value that's too low for it. These are the first and the last of
+  // those that hysteresis can hold the digits down to. They're never lower than at the bottom of
+  // the span, and aren't held down while they're pinned to the top.
+  first = max(highest_too_low(low, limit), display.first(span.min))
+  last = highest_too_low(highest_not_pinned_to_top(display, high), limit)
+  if first > last { return anything_is_safe }
 
   // A larger source only helps the digits out of a gap, so each gap is worst for its least source.
   // After the first gap, that's the same distance above each, and so the widest is worst.
@@ -171,7 +181,7 @@ fn margin_below(
     first_or_widest_is_worst(display, first, last, value, limit)
   }
 
-  margin.clamp(-1, largest)
+  margin.clamp(nothing_is_safe, anything_is_safe)
 }
 
 // The same for the sources in one band, on both sides of zero.
@@ -235,7 +245,7 @@ pub fn Safety.new(display: Display, span: Span) -> Safety {
   claim result.bands.map(row => Int(row.index))
     == range_list(0, display.grid.bands.size).filter(index => reaches(display, span, index))
 
-  var bands = List<BandSafety>(), overall: Margin = largest
+  var bands = List<BandSafety>(), overall: Margin = anything_is_safe
   for index in 0..display.grid.bands.size {
     invariant every hysteresis: Distance {
       (hysteresis <= overall)
