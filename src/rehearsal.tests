@@ -16,7 +16,7 @@ pub data ReadoutPlan {
   grid: GridPlan,
   rounding: Rounding,
   exact_zero: Bool,
-  is_loose: Bool,  // Most drawn limits reject everything, so this adds room for a whole step.
+  is_loose: Bool,
   listed: List<small.Hysteresis>,
   room: (small.Hysteresis, small.Hysteresis),  // How far the span goes below and above the samples.
   inset: (Move?, Move?),  // How far inside the lowest and the highest sample the gauge ends.
@@ -93,16 +93,14 @@ fn model_readout(
   drives: [List<Sample>],
   is_safe: Bool,
 ) -> ModelReadout {
-  slack = if plan.is_loose { 7 } else { 0 }
-  bands = plan.grid.grid().bands.map(band => Band { ..band, max_error: band.max_error + slack })
   sources = drives.flat_map(drive => sources_of(drive)).sorted()
   ends = small.EndsPlan {
     low: plan.inset.0.map(inset => Value((sources[0] + inset).clamp(-40, 40))),
     high: plan.inset.1.map(inset => Value((sources[sources.size - 1] - inset).clamp(-40, 40))),
   }
 
-  display =
-    ends.fit(Display { grid: Grid { bands }, rounding: plan.rounding, exact_zero: plan.exact_zero })
+  grid = plan.grid.grid(plan.is_loose)
+  display = ends.fit(Display { grid, rounding: plan.rounding, exact_zero: plan.exact_zero })
   amounts = List.filled_by(13, i => Distance(i)).filter(each => each == 0 or plan.listed.has(each))
   trials = small.model_trials(display, drives.map(drive => sources_of(drive)), amounts)
   span = (sources[0] - plan.room.0, sources[sources.size - 1] + plan.room.1 + 1)

@@ -1,11 +1,7 @@
 import ./amount { one }
 import ./ends { Ends }
 import ./grid { Band, Grid, Rounding }
-import ./small
-
-fn in_steps_of(step: Distance, rounding: Rounding, max_error: Distance) -> Display {
-  Display { grid: Grid { bands: [Band { from: 0, step, max_error }] }, rounding }
-}
+import ./small { in_steps_of }
 
 fn rows(safety: Safety) -> List<UpTo> { safety.bands.map(band => up_to(band.margin)) }
 
@@ -100,18 +96,12 @@ test "with extreme rules, a jump from an end of the span keeps to the limit" (
 }
 
 test "each margin agrees with a search of every drive" (
-  plan: small.GridPlan,
-  rounding: Rounding,
-  exact_zero: Bool,
-  ends: (small.Value, small.Value),
-  stops: small.EndsPlan,
+  plan: small.DisplayPlan,
+  bounds: (small.Value, small.Value),
 ) {
-  // Most drawn limits leave nothing safe, so each is also tried with room for a whole step.
-  slack = each(0, 7)
-  bands = plan.grid().bands.map(band => Band { ..band, max_error: band.max_error + slack })
-  display =
-    each(small.EndsPlan {}, stops).fit(Display { grid: Grid { bands }, rounding, exact_zero })
-  span = Span { min: min(ends.0, ends.1), max: max(ends.0, ends.1) + 1 }
+  display = plan.each_display(is_loose: each(false, true))
+  bands = display.grid.bands
+  span = Span { min: min(bounds.0, bounds.1), max: max(bounds.0, bounds.1) + 1 }
   sources = List.filled_by(span.max - span.min + 1, i => span.min + i)
   values = small.values_of(display.grid)
   safety = Safety(display, span)

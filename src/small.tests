@@ -1,24 +1,32 @@
-// Small grids for generated tests, on which a search of every value is quick, and a slow model.
-import ./amount { Distance, Source }
+// Small displays for tests, on which a search of every value is quick, and a slow model.
+import ./amount { Distance, Source, largest }
 import ./display { Display }
 import ./ends { Ends }
 import ./grid { Band, Grid, Rounding }
 import ./tuning { Breach, Choice, Outcome, Score, Trial }
 
+pub fn in_steps_of(step: Distance, rounding: Rounding, max_error: Distance = largest) -> Display {
+  Display { grid: Grid { bands: [Band { from: 0, step, max_error }] }, rounding }
+}
+
+const widest_step = 7
+
 pub type Value = Int where -40 <= it <= 40
 pub type Hysteresis = Int where 0 <= it <= 12
-type Step = Int where 1 <= it <= 7
+type Step = Int where 1 <= it <= widest_step
 type Length = Int where 1 <= it <= 4
 type Limit = Int where 0 <= it <= 12
 
 pub data BandPlan { step: Step, length: Length, max_error: Limit }
 pub data GridPlan { first: BandPlan, rest: List<BandPlan> } where rest.size <= 3
 
-pub fn GridPlan.grid(self) -> Grid {
+// Most drawn limits reject every amount, so `is_loose` adds room for a whole step to each.
+pub fn GridPlan.grid(self, is_loose: Bool = false) -> Grid {
+  slack = if is_loose { widest_step } else { 0 }
   var bands = List<Band>(), end = 0
   for plan in [@first] + @rest {
     from = end.round_up(plan.step)
-    bands.push(Band { from, step: plan.step, max_error: plan.max_error })
+    bands.push(Band { from, step: plan.step, max_error: plan.max_error + slack })
     end = from + plan.step * plan.length
   }
 
@@ -51,6 +59,14 @@ pub fn EndsPlan.fit(self, display: Display) -> Display {
       max_shown: high.map(end => Source(values[values.partition_point(value => value < end)])),
     },
   }
+}
+
+pub data DisplayPlan { grid: GridPlan, rounding: Rounding, exact_zero: Bool, ends: EndsPlan }
+
+// A test that calls this runs twice: with no ends, and with the planned ones.
+pub fn DisplayPlan.each_display(self, is_loose: Bool = false) -> Display {
+  endless = Display { grid: @grid.grid(is_loose), rounding: @rounding, exact_zero: @exact_zero }
+  each(EndsPlan {}, @ends).fit(endless)
 }
 
 pub fn band_for(grid: Grid, value: Int) -> Band {

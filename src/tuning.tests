@@ -1,34 +1,39 @@
-import ./grid { Band, Grid, Rounding }
-import ./small
-
-fn in_tens(rounding: Rounding, max_error: Distance) -> Display {
-  Display { grid: Grid { bands: [Band { from: 0, step: 10, max_error }] }, rounding }
-}
+import ./grid { Band, Grid }
+import ./small { in_steps_of }
 
 test "the least hysteresis that is steadiest wins" {
-  tuning = tune(in_tens(:never_overstate, 15), [[1001, 999, 1002, 998]], [9, 0, 2, 3, 4])
+  tuning = tune(
+    in_steps_of(10, :never_overstate, max_error: 15),
+    [[1001, 999, 1002, 998]],
+    [9, 0, 2, 3, 4],
+  )
   expect tuning.trials[1].outcome == :passed(Score { reversals: 2, changes: 3, worst_error: 9 })
   expect tuning.steadiest == Choice { hysteresis: 3, score: Score { changes: 1, worst_error: 12 } }
 }
 
 test "one sample of one drive is enough to reject the steadiest amount" {
-  tuning = tune(in_tens(:never_overstate, 11), [[5], [1001, 999, 1001, 999, 1002]], [0, 2, 3])
+  tuning = tune(
+    in_steps_of(10, :never_overstate, max_error: 11),
+    [[5], [1001, 999, 1001, 999, 1002]],
+    [0, 2, 3],
+  )
   expect tuning.trials[2].outcome == :rejected(Breach { drive: 1, sample: 4, shown: 990 })
   expect tuning.steadiest?.hysteresis == 2
 }
 
 test "of several samples that break the limit, the first is named" {
-  expect judge(in_tens(:nearest, 2), [[], [0, 10], [1, 14, 5], [4]], 0)
+  expect judge(in_steps_of(10, :nearest, max_error: 2), [[], [0, 10], [1, 14, 5], [4]], 0)
     == :rejected(Breach { drive: 2, sample: 1, shown: 10 })
 }
 
 test "each drive starts afresh" {
-  expect judge(in_tens(:nearest, 5), [[0, 10], [90, 80]], 0) == :passed(Score { changes: 2 })
+  expect judge(in_steps_of(10, :nearest, max_error: 5), [[0, 10], [90, 80]], 0)
+    == :passed(Score { changes: 2 })
 }
 
 test "nothing is recommended if nothing passes" {
-  expect tune(in_tens(:nearest, 4), [[5]], [0, 1]).steadiest is none
-  expect tune(in_tens(:nearest, 4), [[0]], []).steadiest is none
+  expect tune(in_steps_of(10, :nearest, max_error: 4), [[5]], [0, 1]).steadiest is none
+  expect tune(in_steps_of(10, :nearest, max_error: 4), [[0]], []).steadiest is none
 }
 
 test "a larger amount can pass where a smaller one doesn't" {
@@ -44,17 +49,10 @@ test "a larger amount can pass where a smaller one doesn't" {
 }
 
 test "tuning agrees with the slow model" (
-  plan: small.GridPlan,
-  rounding: Rounding,
-  exact_zero: Bool,
+  plan: small.DisplayPlan,
   drives: List<List<small.Value>>,
-  ends: small.EndsPlan,
 ) {
-  // Most drawn limits reject everything, so each is also tried with room for a whole step.
-  slack = each(0, 7)
-  bands = plan.grid().bands.map(band => Band { ..band, max_error: band.max_error + slack })
-  display =
-    each(small.EndsPlan {}, ends).fit(Display { grid: Grid { bands }, rounding, exact_zero })
+  display = plan.each_display(is_loose: each(false, true))
   amounts: List<Distance> = [5, 0, 1, 2, 3, 8, 12]
   tuning = tune(display, drives.map(drive => drive.map(source => Source(source))), amounts)
 
