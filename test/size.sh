@@ -53,11 +53,15 @@ awk -F, -v rows="$rows" '
   END { if (!broken) need(NR == 3 * rows + 1, "samples are missing") }
 ' timeline.csv
 
-# A replay in awk gives the same digits, for a gauge that the drive leaves at both ends.
+# A replay in awk gives the same digits: for an exact zero, for a gauge that never understates and
+# stops at 15 while the car is slower or parked, and for one that the drive leaves at both ends.
 cat > ends.json <<'END'
 {"readouts": [{
   "name": "speed", "rounding": "never_understate", "exact_zero": true, "max_error": 6,
-  "steps": [{"step": 1}], "min_shown": 0
+  "steps": [{"step": 1}]
+}, {
+  "name": "dial", "column": "speed", "rounding": "never_understate", "max_error": 15,
+  "steps": [{"step": 1}], "min_shown": 15
 }, {
   "name": "outside", "rounding": "nearest", "max_error": 2,
   "steps": [{"step": 0.5}], "min_shown": -7, "max_shown": 7
@@ -65,29 +69,36 @@ cat > ends.json <<'END'
 END
 "$PROGRAM" ends.json drive.csv --csv timeline.csv > report
 advice() { sed -n "s/^$1 (.*): use hysteresis //p" report; }
-awk -F, -v rows="$rows" -v speed="$(advice speed)" -v outside="$(advice outside)" '
+awk -F, -v rows="$rows" \
+  -v speed="$(advice speed)" -v dial="$(advice dial)" -v outside="$(advice outside)" '
   function millionths(x) { return int(x * 1e6 + (x < 0 ? -0.5 : 0.5)) }
   function min(a, b) { return a < b ? a : b }
   function max(a, b) { return a > b ? a : b }
-  function round(x) {
-    if (is_speed) return (int(x / 1e6) + (x % 1e6 > 0)) * 1e6
+  function round(x, way) {
+    if (way == "up") return (int(x / 1e6) + (x % 1e6 > 0)) * 1e6
     return int(x / 5e5 + (x < 0 ? -0.5 : 0.5)) * 5e5
   }
-  NR == 1 { next }
-  {
-    is_speed = $1 == "speed"; source = millionths($4); h = millionths(is_speed ? speed : outside)
-    if (is_speed && source == 0) shown = 0
-    else if (!is_speed && source >= 7e6) shown = 7e6
-    else if (!is_speed && source <= -7e6) shown = -7e6
-    else {
-      if ($1 != readout) shown = round(source)
-      else if (source > shown) shown = max(shown, round(source - (is_speed ? 0 : h)))
-      else shown = min(shown, round(source + h))
-      if (!is_speed) shown = min(shown, 7e6)
-      shown = max(shown, is_speed ? 0 : -7e6)
-    }
-    readout = $1
+  function move(way, h) {
+    if ($1 != readout) return round(source, way)
+    if (source > shown) return max(shown, round(source - (way == "up" ? 0 : h), way))
+    return min(shown, round(source + h, way))
   }
+  NR == 1 { next }
+  { source = millionths($4) }
+  $1 == "speed" { shown = source == 0 ? 0 : move("up", millionths(speed)) }
+  $1 == "dial" {
+    shown = move("up", millionths(dial))
+    if (shown < 15e6) { shown = 15e6; stops++ }
+  }
+  $1 == "outside" {
+    if (source >= 7e6) shown = 7e6
+    else if (source <= -7e6) shown = -7e6
+    else shown = max(-7e6, min(move("nearest", millionths(outside)), 7e6))
+  }
+  { readout = $1 }
   millionths($6) != shown { print "the replay gives " shown / 1e6 ": " $0; broken = 1; exit }
-  END { exit broken || NR != 2 * rows + 1 }
+  END {
+    if (!broken && !stops) { print "the drive never stops the dial"; broken = 1 }
+    exit broken || NR != 3 * rows + 1
+  }
 ' timeline.csv
