@@ -62,6 +62,13 @@ spec fn is_as_written(band: Band, entry: StepEntry, readout_limit: Number?) -> B
     and band.max_error == limit.units * millionth
 }
 
+// It's `read_readout`'s claim of this that matters. `read_band` and `read_grid` claim their own
+// shares as stepping stones, since without them the prover doesn't always find that proof.
+spec fn has_steps_as_written(grid: Grid, entry: ReadoutEntry) -> Bool {
+  grid.bands.size == entry.steps.size
+    and every i, band in grid.bands { is_as_written(band, entry.steps[i], entry.max_error) }
+}
+
 fn read_band(entry: StepEntry, readout_limit: Number?) -> Band {
   claim if succeeds { is_as_written(result, entry, readout_limit) }
 
@@ -81,10 +88,7 @@ fn read_band(entry: StepEntry, readout_limit: Number?) -> Band {
 }
 
 fn read_grid(entry: ReadoutEntry) -> Grid {
-  claim if succeeds {
-    result.bands.size == entry.steps.size
-      and every i, band in result.bands { is_as_written(band, entry.steps[i], entry.max_error) }
-  }
+  claim if succeeds { has_steps_as_written(result, entry) }
 
   bands = entry.steps.map(step => read_band(step, entry.max_error))
   if bands.first()?.from != 0 {
@@ -105,16 +109,39 @@ fn listed_amounts(listed: [Number]) -> List<Distance> {
     tried == 0 or any number in listed { distance(number) == tried }
   }
 
-  var amounts = listed.map(number => distance(number))
-  amounts.push(0)
-  amounts.sort()
-  amounts.dedup()
-  amounts
+  sweep.including(listed.map(number => distance(number)), 0)
 }
 
-fn read_span(entry: ReadoutEntry) -> Span {
-  some(some(span)) = entry.span else fail Invalid { message: "--safe needs a \"span\"" }
+// Without a list, the sweep could skip the largest safe amount, so that one is added.
+fn read_amounts(entry: ReadoutEntry, grid: Grid, safety: Safety?) -> List<Distance> {
+  if entry.hysteresis is some(listed) { return listed_amounts(listed) }
+
+  swept = sweep.amounts_for(grid)
+  if safety is some(found) and up_to(found.margin) is :amount(most) {
+    return sweep.including(swept, most)
+  }
+
+  swept
+}
+
+fn read_column(entry: ReadoutEntry) -> Text {
+  column = entry.column else entry.name
+  if column == time_column {
+    fail Invalid { message: "the column \"{time_column}\" holds the times, and can't be a source" }
+  }
+
+  column
+}
+
+// Returns none if the entry has no span.
+fn read_span(entry: ReadoutEntry) -> Span? {
+  span = (try entry.span) else fail Invalid { message: "\"span\" can't be null" }
   Span { min: span.min.units * millionth, max: span.max.units * millionth }
+}
+
+fn safety_for(display: Display, span: Span?, must_be_safe: Bool) -> Safety? {
+  if not must_be_safe { return none }
+  Safety(display, span else fail Invalid { message: "--safe needs a \"span\"" })
 }
 
 spec fn is_end_as_written(end: Source?, written: End??) -> Bool {
@@ -166,12 +193,7 @@ fn read_readout(entry: ReadoutEntry, must_be_safe: Bool) -> Readout {
       and is_end_as_written(result.display.ends.max_shown, entry.max_shown)
   }
 
-  claim if succeeds {
-    result.display.grid.bands.size == entry.steps.size
-      and every i, band in result.display.grid.bands {
-        is_as_written(band, entry.steps[i], entry.max_error)
-      }
-  }
+  claim if succeeds { has_steps_as_written(result.display.grid, entry) }
 
   claim if succeeds and entry.hysteresis is some(listed) {
     result.amounts == listed_amounts(listed)
@@ -188,23 +210,11 @@ fn read_readout(entry: ReadoutEntry, must_be_safe: Bool) -> Readout {
     if up_to(found.margin) is :amount(most) { result.amounts.has(most) }
   }
 
-  column = entry.column else entry.name
-  if column == time_column {
-    fail Invalid { message: "the column \"{time_column}\" holds the times, and can't be a source" }
-  }
-
-  if entry.span is some(none) { fail Invalid { message: "\"span\" can't be null" } }
-
+  column = read_column(entry)
+  span = read_span(entry)
   display = read_display(entry)
-  safety = if must_be_safe { some(Safety(display, read_span(entry))) } else { none }
-  amounts = if entry.hysteresis is some(listed) {
-    listed_amounts(listed)
-  } else if safety is some(found) and up_to(found.margin) is :amount(most) {
-    sweep.including(sweep.amounts_for(display.grid), most)
-  } else {
-    sweep.amounts_for(display.grid)
-  }
-
+  safety = safety_for(display, span, must_be_safe)
+  amounts = read_amounts(entry, display.grid, safety)
   Readout { name: entry.name, column, unit: entry.unit, display, amounts, safety }
 }
 

@@ -1,4 +1,4 @@
-// The amounts of hysteresis to try when the rules don't list any.
+// The amounts of hysteresis to try: their order, and which they are if the rules don't list any.
 import ./amount { Distance, millionth }
 import ./grid { Grid }
 
@@ -36,9 +36,9 @@ pub fn amounts_for(grid: Grid) -> List<Distance> {
   amounts
 }
 
-// Puts one more amount in its place, unless it's there already.
+// Returns the amounts and one more, in order and with no repeats.
 pub fn including(amounts: [Distance], extra: Distance) -> List<Distance> {
-  claim if rises_from_zero(amounts) { rises_from_zero(result) }
+  claim if amounts.has(0) or extra == 0 { rises_from_zero(result) }
   claim every tried: Distance { result.has(tried) == (amounts.has(tried) or tried == extra) }
 
   var all = copy amounts
