@@ -32,8 +32,9 @@ pub spec fn Display.is_closest(self, shown: Int, source: Int) -> Bool {
   }
 }
 
-// Rounds onto the grid, as if the gauge had no ends.
-pub fn Display.round(self, target: Target) -> Shown {
+// Rounds onto the grid, as if the gauge had no ends. It's inline because a replay spends most of
+// its time here.
+pub inline fn Display.round(self, target: Target) -> Shown {
   claim @may_round_to(result, target)
   claim every other: Int {
     if @may_round_to(other, target) { (result - target).abs() <= (other - target).abs() }
