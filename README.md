@@ -1,39 +1,126 @@
 # Steady Dashboard Digits
 
-Replays sensor traces through display rounding rules, and finds the hysteresis that stops each
-readout flickering without breaking its error limit.
+This command is for engineers who decide how a car's dashboard shows its numbers. A remaining range looks broken
+when it flips between 99 and 100 every second, and that's what plain rounding does to a noisy sensor.
+
+The usual cure is to make the sensor's value move a little further before the digits change. That extra movement is
+called *hysteresis*. With too little the digits still flicker, and with too much they stray from the truth.
+
+You supply the rules for each *readout*, which is one number on the dashboard. You also supply *traces*, which are
+recordings of its true value, or *source*. The command replays the traces with many amounts of hysteresis, and tells
+you the steadiest amount that keeps the digits within your error limit.
+
+## A first run
+
+The rules in examples/range.json describe one readout. It never shows more range than there is. Below 100 km it
+counts in steps of 1 and may be 1.5 km out, and from 100 km it counts in steps of 5 and may be 6 km out.
+
+    {"readouts": [{
+      "name": "range", "unit": "km", "rounding": "never_overstate", "max_error": 1.5,
+      "steps": [{"step": 1}, {"from": 100, "step": 5, "max_error": 6}]
+    }]}
+
+The trace in examples/city.csv wobbles around 100 km, and then around 99 km.
+
+    time,range
+    0,100.3
+    1,99.8
+    2,100.1
+    3,99.6
+    4,100.2
+    5,98.9
+    6,99.1
+    7,98.7
+
+Build the program, and give it the rules and then one or more traces.
 
     stet build
-    tmp/main examples/rules.json examples/commute.csv examples/motorway.csv
+    tmp/main examples/range.json examples/city.csv
 
-It prints a summary for each readout, and then a timeline for each readout and trace. Here is one of each:
+It prints a summary for each readout, and then a timeline for each readout and trace.
 
-    speed (never understates): use hysteresis 0.71 km/h
+    range (never overstates): use hysteresis 0.21 km
                  hysteresis  reversals  changes  worst error
-      plain               0         81       91          0.9
-      steadiest        0.71          2       10          1.7
-      Tried 111 amounts on 240 samples, and 102 passed.
-      The least that fails is 1.2: it shows 121 for 118.9 at examples/motorway.csv:105 (error 2.1, limit 2).
+      plain               0          6        7          0.9
+      steadiest        0.21          0        2          1.2
+      Tried 151 amounts on 8 samples, and 151 passed.
 
-    Timeline of range in examples/commute.csv
+    Timeline of range in examples/city.csv
       time  source  driver sees
-         0   100.8       100 km
-        21    99.9        99 km  holds through 16 plain changes
-        54    98.9        98 km  holds through 17 plain changes
-        92    97.9        97 km  holds through 15 plain changes
+         0   100.3       100 km
+         1    99.8        99 km  holds through 3 plain changes
+         5    98.9        98 km  holds through 2 plain changes
 
-"Plain" is rounding with no hysteresis. A reversal is a change that goes the opposite way to the one
-before. The steadiest setting has the fewest reversals, and then the least hysteresis. Changes are
-reported, but decide nothing.
+The first line is the advice. The table compares it with `plain` rounding, which has no hysteresis. A *reversal* is
+a change of the digits that goes the opposite way to the one before, so reversals measure flicker. The `steadiest`
+amount has the fewest reversals, and then the least hysteresis. The count of changes decides nothing. An amount
+*passes* if it keeps to the error limit on every sample. The timeline shows what the driver would see with the advice,
+and has a row for the first sample and for each change.
 
-- `--safe` recommends only an amount that no drive can break, recorded or not. See below.
+There are three options:
+- `--safe` recommends only an amount that keeps to the error limit on drives that you haven't recorded too.
+  [It has its own section.](#a-setting-thats-safe-on-any-drive)
 - `--trials` also lists every amount that was tried, with its score or the sample that rejected it.
-- `--csv FILE` saves every sample with its plain and its shown value, for plotting. It replaces a file
-  only if that's empty or begins with the heading line that `--csv` writes, and isn't an input. Any other
-  file, named directly or through a link, is left untouched, and counts as bad input.
+- `--csv FILE` saves every sample with its plain and its shown value, for plotting. It replaces a file whole or not
+  at all, and only if that file is empty or begins with the heading line that `--csv` writes, and isn't an input. Any
+  other file, named directly or through a link, is left untouched, and counts as bad input.
 
-It exits with 0 if every readout has a setting to use, 1 if one has none, 2 for bad input, and 3 if
+The command exits with 0 if every readout has a setting to use, 1 if one has none, 2 for bad input, and 3 if
 it can't write its output.
+
+## Rules
+
+The rules file is JSON, and has a list of `readouts` with these fields. examples/rules.json has three readouts.
+
+| Field | Meaning |
+|-|-|
+| `name` | This names the readout, and the trace column that feeds it. Add `column` if that has another name. |
+| `unit` | This optional label is printed after the digits. |
+| `rounding` | `never_overstate` rounds down, so -4.5 becomes -5, and `never_understate` rounds up. `nearest` takes the closer value, and a tie goes away from zero. |
+| `exact_zero` | If `true`, a source of exactly 0 shows 0 whatever the hysteresis, as a parked car's speed should. `0.00` and `-0` are 0, and 0.0000000001 isn't. The default is `false`. |
+| `steps` | The digits are a multiple of the `step` for their size, which is their distance from zero. Each step starts at its `from`, which has to be a multiple of it. The first starts at 0. |
+| `max_error` | The error limit is how far the digits may be from the source. A step's own limit replaces the readout's while the source is of that size. |
+| `hysteresis` | You may list the amounts to try, such as `[0.5, 1]`. 0 is always tried. Without a list, the command tries each amount of two significant digits, from about a hundredth of the finest step up to the loosest limit. |
+| `span` | This gives the values that the source can take, both bounds included, such as `{"min": -40, "max": 60}`. `min` has to be less than `max`. Only `--safe` needs it, or uses it. |
+| `min_shown`, `max_shown` | These are the optional *ends* of the gauge, such as 0 and 100. Digits that would be past an end show that end. Each has to be a value that the steps can show, and `min_shown` has to be less than `max_shown`. |
+
+Numbers in the rules are from 0 to a billion, with at most six places. The ends of a span or a gauge may be as
+far below 0.
+
+### The ends of a gauge
+
+Plain rounding stops at the ends too, and every score, timeline and safe amount goes by the stopped digits. A
+source past an end is an ordinary sample, so 100 for 103 is an error of 3. If that's why no setting passes, the
+summary suggests a higher `max_shown` or a lower `min_shown`, and not finer steps.
+
+With `nearest`, a source at or past an end shows that end, whatever the hysteresis, so a full battery shows 100
+and a flat one 0. The digits leave the end by the usual rule. The other two roundings don't go straight to an end,
+since the least noise would take them off it again. They wait for the hysteresis there as anywhere else, so a full
+battery that never overstates can stay on 99.
+
+`rounding` and `exact_zero` outrank an end. So an end that can't be kept is bad input, whatever the samples:
+- `min_shown` with `never_overstate`, since 0 would overstate -0.3
+- `max_shown` with `never_understate`
+- a `min_shown` above 0, or a `max_shown` below 0, with `exact_zero`.
+
+## Traces
+
+A trace is a CSV file with a `time` column, in any unit, and a column for each source. A blank cell
+means no sample. Values are within a billion of zero, and are compared exactly, however many places they have.
+Each file is a separate drive, and one setting has to pass on all of them.
+
+With `--safe` and `--csv`, two million rows of three readouts take 10 to 20 s and about 360 MB. A longer timeline
+needs more memory: when the digits nearly always changed, they took 860 to 900 MB.
+
+Each row after the header has to be on one line. A trace is refused if a quoted cell runs past the end of its line,
+since a note of two lines can't be told from two ditto marks (`"`) that hide a sample. A heading may have line breaks,
+though. So a stray quote that opens a heading hides the lines up to the next quote, and their samples can be lost
+with no warning.
+
+A trace is refused if it lacks a readout's column but has an unused heading that differs from it only in
+the case of A to Z, such as `Range` for `range`. Any other misspelling can't be told from a drive without
+that sensor. That drive then doesn't count against the readout's limit, and the exit code can still be 0,
+so look in the summary for "has no samples for this readout".
 
 ## A setting that's safe on any drive
 
@@ -42,6 +129,8 @@ drive whose sources stay in the readout's `span` breaks the limit with it, where
 however far it jumps.
 
     tmp/main --safe examples/rules.json examples/commute.csv examples/motorway.csv
+
+The report begins with the summary for range.
 
     range (never overstates): use hysteresis 1.5 km
                       hysteresis  reversals  changes  worst error
@@ -67,58 +156,9 @@ at sources of that size, so the row with the least is the one to loosen.
 If nothing is safe, the headline says `NO SETTING IS SAFE`, and that readout has no setting to use. With
 `--safe`, a readout with no span is bad input, and so is a sample outside its span.
 
-## Rules
-
-    {"readouts": [{
-      "name": "range", "unit": "km", "rounding": "never_overstate", "max_error": 3,
-      "steps": [{"step": 1}, {"from": 100, "step": 5, "max_error": 8}]
-    }]}
-
-| Field | Meaning |
-|-|-|
-| `name` | The readout, and the trace column that feeds it. Add `column` if that has another name. |
-| `unit` | An optional label. |
-| `rounding` | `never_overstate` (down), `nearest`, or `never_understate` (up). |
-| `exact_zero` | If `true`, a source of exactly 0 shows 0 whatever the hysteresis, as a parked car's speed should. `0.00` and `-0` are 0, and 0.0000000001 isn't. The default is `false`. |
-| `steps` | The step for each size, from 0 upward. Each `from` is a multiple of its own step. |
-| `max_error` | How far the digits may be from the source. A step's own limit replaces the readout's while the source is of that size. |
-| `hysteresis` | An optional list of amounts to try, such as `[0.5, 1]`. 0 is always tried. Without a list, it tries each amount of two significant digits, from about a hundredth of the finest step up to the loosest limit. |
-| `span` | The values that the source can take, ends included, such as `{"min": -40, "max": 60}`. `min` has to be less than `max`. Only `--safe` needs it, or uses it. |
-| `min_shown`, `max_shown` | Optional ends of the gauge, such as 0 and 100. Digits that would be past an end show that end. Each has to be a value that the steps can show, and `min_shown` has to be less than `max_shown`. |
-
-Numbers in the rules are from 0 to a billion, with at most six places. The ends of a span or a gauge may be as
-far below 0.
-
-Plain rounding stops at the ends too, and every score, timeline and "safe up to" goes by the stopped digits. A
-source past an end is an ordinary sample, so 100 for 103 is an error of 3. If that's why no setting passes, the
-summary suggests a higher `max_shown` or a lower `min_shown`, and not finer steps.
-
-With `nearest`, a source at or past an end shows that end, whatever the hysteresis, so a full battery shows 100
-and a flat one 0. The digits leave the end by the usual rule. The other two roundings don't go straight to an end,
-since the least noise would take them off it again. They wait for the hysteresis there as anywhere else, so a full
-battery that never overstates can stay on 99.
-
-`rounding` and `exact_zero` outrank an end. So an end that can't be kept is bad input, whatever the samples:
-- `min_shown` with `never_overstate`, since 0 would overstate -0.3
-- `max_shown` with `never_understate`
-- a `min_shown` above 0, or a `max_shown` below 0, with `exact_zero`.
-
-## Traces
-
-A trace is a CSV file with a `time` column, in any unit, and a column for each source. A blank cell
-means no sample. Values are within a billion of zero, and may have any number of places. Each file is
-a separate drive, and one setting has to pass on all of them. Two million rows of three readouts take
-about 15 s and 300 MB.
-
-Each row after the header has to be on one line. A trace is refused if a quoted cell runs past the end of its line,
-since a note of two lines can't be told from two ditto marks (`"`) that hide a sample. Headings may have line breaks.
-
-A trace is refused if it lacks a readout's column but has an unused heading that differs from it only in
-the case of A to Z, such as `Range` for `range`. Any other misspelling can't be told from a drive without
-that sensor. That drive then doesn't count against the readout's limit, and the exit code can still be 0,
-so look in the summary for "has no samples for this readout".
-
 ## Using the result
+
+To show the same digits in the car, follow the recipe below with the advised amount.
 
 **The recipe for the car needs exact arithmetic, so don't use floating point.** The advice often puts a sample
 exactly on a threshold, where the least rounding error brings the flicker back. In steps of 0.1, forty samples that

@@ -3,6 +3,20 @@
 set -eu
 cp -R "$(dirname "$0")/../examples" .
 
+# README.md's examples are real: it has each of these files as an indented block.
+readme=$(cat "$(dirname "$0")/../README.md")
+need_in_readme() {
+  case "$readme" in
+    *"$(sed 's/^./    &/' "$1")"*) [ -s "$1" ] ;;
+    *) echo "README.md doesn't show this:"; cat "$1"; exit 1 ;;
+  esac
+}
+
+need_in_readme examples/range.json
+need_in_readme examples/city.csv
+"$PROGRAM" examples/range.json examples/city.csv > report
+need_in_readme report
+
 "$PROGRAM" examples/rules.json examples/commute.csv examples/motorway.csv > report
 grep -qxF 'range (never overstates): use hysteresis 1.5 km' report
 grep -qxF 'speed (never understates): use hysteresis 0.71 km/h' report
@@ -15,6 +29,8 @@ grep -qxF 'range (never overstates): use hysteresis 1.5 km' report
 grep -qxF '  Safe for sources from 0 to 800: up to 2.' report
 grep -qxF '  Safe for sources from 0 to 300: up to 1.' report
 grep -qxF '  Safe for sources from -40 to 60: up to 0.35.' report
+sed '/^$/q' report > first_summary
+need_in_readme first_summary
 
 # It doesn't take long for the widest span, with a thousand of the finest steps.
 awk 'BEGIN {
