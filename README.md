@@ -225,82 +225,39 @@ each source both rises and falls, such as a recharge.
 
 ## What's proved, and what's tested
 
-The rules below are proved for any readout and any samples. `stet prove --list-claims` has the exact statements.
-They share three gaps:
-- Reading the files is only tested. That includes finding each readout's column, pairing a sample with its
-  time, and comparing a source of more than nine places as it was written.
-- Of the output, only what's under "The output" is proved, and only before it's escaped, laid out and written.
-  So the scores and the "safe up to" amounts are proved to be worked out correctly, but printing them is only
-  tested. So are the exit code, and that no readout or trace is left out of the report or the CSV.
-- The proofs cover runs that finish. They don't rule out a crash, such as from running out of memory.
+These rules are proved for any readout and any samples, in a run that finishes. The proofs don't rule out a crash,
+such as from running out of memory. `stet prove --list-claims` has the exact statements.
 
-The display
-- A readout that never overstates is never above its source, one that never understates is never below
-  it, and every value is on the step grid for its size.
-- A readout with `exact_zero` shows 0 whenever its source is 0.
-- The digits are never past `min_shown` or `max_shown`. With `nearest`, a source at or past an end shows that end.
-- Digits that would be past an end show that end, and all others are just what they'd be with no ends, for the same
-  drive and amount. With `nearest`, that holds until the source reaches an end. After that, each sample between the
-  ends moves the digits on by the same rule.
-- Wherever the digits turn back in a drive, the source has moved that way by more than the hysteresis
-  since their last change. With `exact_zero`, that doesn't hold for a change at a source of 0, or the next one.
-  With `nearest`, it doesn't hold for a change straight from one end to the other, if the amount is at least as wide
-  as the gauge.
-- The digits lag by no more than the hysteresis. Apart from an exact zero, each value is between what plain
-  rounding gives for the source minus that amount, and for the source plus it. They can stay that far behind
-  for as long as the source rests, unless that's at or past an end with `nearest`.
-- With no hysteresis, each value is the closest one permitted, and a tie goes away from zero.
+- **The digits keep to the rules.** They're a multiple of the step for their size, on the permitted side of the
+  source, and never past an end. With `exact_zero`, a source of 0 shows 0. With `nearest`, a source at or past an end
+  shows that end. Until that happens, the ends do no more than stop the digits.
+- **The digits follow the source.** Plain rounding shows the closest permitted value. With hysteresis, they lag it
+  by no more than that amount of the source's movement, though they can stay that far behind while the source rests.
+- **Noise can't undo a change.** The digits turn back only if the source has moved back by more than the hysteresis
+  since their last change. The exceptions are a change at an exact zero, the next change after it, and with
+  `nearest`, a jump from one end to the other with an amount at least as wide as the gauge.
+- **The advice is the steadiest amount that was tried and passed.** An amount is rejected exactly when it breaks the
+  error limit on some sample, and the scores of the others are right. An amount that isn't tried may be steadier.
+- **With `--safe`, the advice is the steadiest safe amount that was tried.** No drive that stays in the span breaks
+  the limit with it. Each "safe up to" amount is exact: it's safe, and a millionth more isn't.
+- **The output matches the advice.** The amount after "use hysteresis" is the advised one. A timeline has a row for
+  the first sample and each change in the replay with that amount, and a drive in the CSV has one for every sample.
+  Their digits are written exactly, and so is a source of up to nine places.
+- **A run writes at most one file, the CSV.** Unless that's standard output or error, it first checks that the file is
+  missing, is empty, isn't an ordinary file, or begins with the export's heading line. What another program writes
+  there after the check can be lost.
 
-The tuning
-- A readout has the rounding, `exact_zero`, ends, steps and limits of its entry in the rules, and is tuned with
-  those on the samples in its own column. The amounts rise from 0, and if they're listed, they are just those and 0.
-- An amount is rejected exactly when its replay breaks the error limit on some sample, and the first such
-  sample is the reason. "The least that fails" is the smallest amount that was tried and rejected.
-- A passing amount's reversals, changes and worst error are the true ones for its replays.
-- Of the amounts that are tried and pass, none has fewer reversals than the steadiest, and no smaller
-  one has as few. Without `--safe`, that one is recommended. So if plain rounding passes and never reverses,
-  the advice is 0. An amount that isn't tried may be steadier. If plain rounding fails, so does every
-  amount, and nothing is recommended.
+The rest is only tested:
 
-With `--safe`
-- Each readout has the span of its entry in the rules, and isn't tuned if a sample is outside it.
-- No drive that stays in the span breaks the error limit with the recommended amount.
-- "Safe up to" is exact: no such drive breaks the limit with that amount, and one does with a millionth more.
-  `none` means that 0 isn't safe, and `any` that a billion is. Each step that the span reaches has its own
-  amount, which is just as exact.
-- Of the safe amounts that are tried, none has fewer reversals than the recommended one, and no smaller one
-  has as few. Something is recommended exactly when 0 is safe. Without a list, a "safe up to" that's a
-  number is tried.
+- **Reading the files** is tested by examples and on generated input. That includes finding each readout's column,
+  pairing samples with their times, comparing sources of more than nine places, and refusing bad input.
+- **The whole command** is compared with a slow, separate model, on generated rules and traces. That covers the exact
+  sample at which the digits change, the printed scores and safe amounts, the rest of the report's text, the exit
+  codes 0 and 1, and that no readout or trace is left out. Examples cover escaping, layout, the other exit codes, and
+  which amounts are tried by default.
+- **Saving the CSV** is tested with links, pipes, simulated crashes and disk failures. That includes sparing an input,
+  replacing a file whole or not at all, and which names count as standard output or error.
+- **The recipe for the car** is run just as it's written above, and compared with the CSV on generated rules and drives.
 
-The output
-- The amount after "use hysteresis" is exactly the recommended one.
-- A timeline has a row for the first sample and for each change, and no others. A drive in the CSV has
-  a row for every sample. Each row has its sample's time and source, and the value from the replay with
-  the recommended hysteresis. So that value keeps to the error limit, and to the rules under "The display".
-- In those rows, what the driver sees is written exactly, and so is a source of up to nine places. A
-  longer source is written to nine, and its last digit may be one out: 99.30000000000001 is 99.300000001.
-
-The files
-- A run writes at most one file, the CSV. It first checks that the file is missing, is empty, isn't an ordinary
-  file, or begins with the export's heading line. What another program writes there after the check can be lost.
-- Standard output and error, such as `--csv /dev/stdout`, are written without that check. That no other name
-  skips it is only tested.
-
-Only tested:
-- Against a slow model, on generated rules and traces run through the whole command: the exact sample at
-  which the digits change, that each cell of a trace becomes the right sample, that every readout and
-  trace is reported, the rest of the summary's text, `--trials`, the counts of plain changes, how many
-  places are written, and the exit codes 0 and 1. That's with and without ends, and with and without `--safe`,
-  where the model follows every drive on a small grid, and covers the table of steps and its counts of samples.
-- On generated numbers: that a source with more than nine places compares with the rules as it was written.
-- On generated traces: that columns that no readout uses make no difference to the samples, and that
-  a source's heading in another case is refused, as is a row that runs over more than one line.
-- On generated files and links: that `--csv` does replace an empty file or an export, and how it refuses others.
-- By examples: refusing bad input, that `--csv` spares an export that's an input, which amounts the default
-  sweep has, and the tables' alignment.
-- Under simulated crashes and disk failures: that `--csv` replaces its file whole or not at all.
-- By scripts: the direction, grid, error limit and exact zeros in the CSV of a 100,000-row drive, that safe
-  amounts pass on it, that `--safe` is quick for the widest span, and that `--csv` writes to a pipe and prints to
-  standard output or error.
-- By a script that needs Python 3: that the recipe for the car, run just as it's written above, gives the CSV's
-  digits on generated rules and drives.
+To check all of this, run `stet prove --thorough` and then `stet test --thorough --scripts`. The scripts need Python 3,
+and also check the built program on a drive of 100,000 rows.
