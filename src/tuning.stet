@@ -126,6 +126,9 @@ pub fn judge(display: Display, drives: [Drive], hysteresis: Distance) -> Outcome
       and score.reversals == drives.sum(drive => reversals_in(display.replay(drive, hysteresis)))
   }
 
+  // So no score is steadier than one with no reversals.
+  claim if result is :passed(score) { score.reversals >= 0 }
+
   // The worst error is the largest at any sample.
   claim if result is :passed(score) {
     every drive in drives {

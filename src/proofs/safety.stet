@@ -94,10 +94,15 @@ proof fn a_move_is_bounded(
   rounding_keeps_order(display, source, span.max)
   rounding_keeps_order(display, rise, source)
   rounding_keeps_order(display, source, fall)
+
+  // A target can be on either side of the span's bottom.
   rounding_keeps_order(display, rise, span.min)
   rounding_keeps_order(display, span.min, rise)
-  rounding_keeps_order(display, fall, span.max)
+
+  // The same goes for its top.
   rounding_keeps_order(display, span.max, fall)
+  rounding_keeps_order(display, fall, span.max)
+
   prove if display.ends.pinned_end(display.rounding, source) is none {
     low == display.ends.stop(max(display.round(span.min), display.round(rise)))
   }
